@@ -1,0 +1,87 @@
+// Reads a tree in the Newick format, such as `((Human:0.1,Mouse:0.3)Mammals,Chicken);`.
+import scan
+import ./tree { Builder, Tree }
+
+const name_enders = ascii_set("()[]':;, \t\r\n")
+
+// Branch lengths and [comments] are read and dropped. Every tip needs a name of its own.
+pub fn parse(text: Str) -> Tree {
+  var input = scan.new(text, scan.Comments { open: "[", close: "]" })
+  var builder = Builder(), tip_names = Set<Text>()
+
+  // There's an item for each open parenthesis, which says whether its comma has been read.
+  var open = List<Bool>()
+
+  if input.skip_to_token() is none { fail input.error("expected a tree") }
+  loop {
+    while input.eat_token("(") { open.push(false) }
+    builder.add_tip(read_tip(edit input, edit tip_names))
+
+    while not open.is_empty() and input.eat_token(")") {
+      name = read_label(edit input)
+
+      // Parentheses around a single child add no ancestor.
+      if open.pop() == true { builder.join(name) }
+    }
+
+    has_comma = open.last() else break
+    if input.skip_to_token() != ',' {
+      fail input.error("expected a comma or a closing parenthesis")
+    }
+
+    if has_comma { fail input.error(too_many_children(is_root: open.size == 1)) }
+    input.expect_token(",")
+    open[open.size - 1] = true
+  }
+
+  _ = input.eat_token(";")
+  if input.skip_to_token() is not none { fail input.error("expected nothing after the tree") }
+
+  builder.finish()
+}
+
+fn too_many_children(is_root: Bool) -> Str {
+  if is_root {
+    "the root has more than two children, so root the tree or resolve it into pairs"
+  } else {
+    "an ancestor has more than two children, so resolve it into pairs"
+  }
+}
+
+fn read_tip(edit input: scan.Scanner, edit seen: Set<Text>) -> Text {
+  _ = input.skip_to_token()
+  start = input.offset()
+  name = read_label(edit input)
+  if name.is_blank() { fail input.error_at(start, "expected a name") }
+  if seen.has(name) { fail input.error_at(start, "two tips are named '{name}'") }
+  seen.add(name)
+  name
+}
+
+// Reads a name and a branch length, either of which may be missing, and returns the name.
+fn read_label(edit input: scan.Scanner) -> Text {
+  name = if input.skip_to_token() == '\'' { read_quoted(edit input) } else { read_word(edit input) }
+  if input.eat_token(":") {
+    _ = input.skip_to_token()
+    start = input.offset()
+    if read_word(edit input).to_float() is none {
+      fail input.error_at(start, "expected a branch length")
+    }
+  }
+
+  name
+}
+
+fn read_word(edit input: scan.Scanner) -> Text { input.eat_until_one_of(name_enders) }
+
+// Inside quotes, two quotes in a row stand for one.
+fn read_quoted(edit input: scan.Scanner) -> Text {
+  start = input.offset()
+  var pieces = List<Text>()
+  while input.eat("'") {
+    pieces.push(input.eat_until('\''))
+    if not input.eat("'") { fail input.error_at(start, "this quote is never closed") }
+  }
+
+  pieces.join("'")
+}

@@ -1,0 +1,57 @@
+fn written(tree: Tree, at: Size) -> Text {
+  node = tree.nodes[at]
+  fork = node.fork else return node.name
+  "({written(tree, fork.upper)},{written(tree, fork.lower)}){node.name}"
+}
+
+// Returns the tree in its plainest form, or where and why it was refused.
+fn reread(text: Str) -> Text {
+  tree = parse(text) catch e { return "{e.line}:{e.column} {e.message}" }
+  written(tree, tree.root())
+}
+
+test "names are kept, and lengths, comments and spaces are dropped" {
+  expect reread("((a,b)ab,c)root;") == "((a,b)ab,c)root"
+  expect reread("[&R] ( (a:1e-3 , b:-2[&&NHX:S=x])95:0.5,\r\n c ):0;\n") == "((a,b)95,c)"
+  expect reread("('Homo sapiens','it''s (odd), no?')") == "(Homo sapiens,it's (odd), no?)"
+  expect reread("(Hbα,β_2|x);") == "(Hbα,β_2|x)"
+}
+
+test "a tree may be one tip, and an only child takes its parent's place" {
+  expect reread("a;") == "a"
+  expect reread("(((a)x,b)y)z;") == "(a,b)y"
+}
+
+test "a mistake is reported with its place" {
+  expect reread(" ") == "1:2 expected a tree"
+  expect reread("(a,);") == "1:4 expected a name"
+  expect reread("(a,\n(b,a));") == "2:4 two tips are named 'a'"
+  expect reread("((a,b),c") == "1:9 expected a comma or a closing parenthesis"
+  expect reread("(Homo sapiens,b)") == "1:7 expected a comma or a closing parenthesis"
+  expect reread("(a:x,b)") == "1:4 expected a branch length"
+  expect reread("('a,b);") == "1:2 this quote is never closed"
+  expect reread("(a,b));") == "1:6 expected nothing after the tree"
+  expect reread("(a,b);(c,d);") == "1:7 expected nothing after the tree"
+  expect parse("(a,b)[never closed") fails scan.ParseError { .. }
+}
+
+test "a node with three children is refused" {
+  expect reread("(a,b,c);")
+    == "1:5 the root has more than two children, so root the tree or resolve it into pairs"
+  expect reread("((a,b,c),d);")
+    == "1:6 an ancestor has more than two children, so resolve it into pairs"
+}
+
+test "a deep tree doesn't overflow the stack" {
+  var text = "(".repeat(50_000) + "first"
+  for number in 0..50_000 { text.add(",t{number})") }
+  expect parse(text).nodes[0].depth == 50_000
+}
+
+test "damaged text is refused, or read as a whole tree" (position: u8, new_byte: u8?) {
+  var bytes = copy "[c]((a:1,'b''c')x:2.5,(d,(e)));".bytes
+  at = Int(position) % bytes.size
+  if new_byte is some(byte) { bytes[at] = byte } else { bytes.truncate(at) }
+  tree = parse(bytes.utf8_lossy()) catch _ { return }
+  expect tree.size() == 2 * tree.nodes.count(node => node.fork is none) - 1
+}
