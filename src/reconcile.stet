@@ -1,0 +1,130 @@
+// Places each gene ancestor in the species tree, and says whether it's a duplication.
+import ./family { Family }
+import ./tree { Fork, Tree, descends }
+
+part proofs/reconcile
+
+// A duplication happened somewhere along the branch that leads to `species`. Any other ancestor is
+// a speciation, which happened as `species` split in two.
+pub data Placement { species: Size, is_duplication: Bool }
+
+// The model. A sampled gene is in its own species. The copies from a duplication stay in or below
+// its branch, and those from a speciation go one to each side.
+pub spec fn is_possible_at(family: Family, placements: [Placement], gene: Size) -> Bool {
+  here = placements[gene]
+  children = family.genes.nodes[gene].fork
+    else return family.homes[gene] == here.species and not here.is_duplication
+
+  a = placements[children.upper].species
+  b = placements[children.lower].species
+  tree = family.species
+  if here.is_duplication {
+    return tree.covers(here.species, a) and tree.covers(here.species, b)
+  }
+
+  sides = tree.nodes[here.species].fork else return false
+  (tree.covers(sides.upper, a) and tree.covers(sides.lower, b))
+    or (tree.covers(sides.upper, b) and tree.covers(sides.lower, a))
+}
+
+pub spec fn is_in_range(family: Family, placements: [Placement]) -> Bool {
+  placements.size == family.genes.size()
+    and every placement in placements { placement.species < family.species.size() }
+}
+
+pub spec fn is_possible(family: Family, placements: [Placement]) -> Bool {
+  is_in_range(family, placements)
+    and every gene in 0..placements.size { is_possible_at(family, placements, gene) }
+}
+
+// A line loses a copy at each fork that it passes without a speciation in the gene tree. This
+// counts them on the two lines from `gene` to its children.
+pub spec fn losses_below(family: Family, placements: [Placement], gene: Size) -> Int {
+  require is_in_range(family, placements) and gene < placements.size
+
+  children = family.genes.nodes[gene].fork else return 0
+  nodes = family.species.nodes
+  here = placements[gene]
+  start = nodes[here.species].depth + if here.is_duplication { 0 } else { 1 }
+  (nodes[placements[children.upper].species].depth - start)
+    + (nodes[placements[children.lower].species].depth - start)
+}
+
+// The losses below the first `count` gene nodes.
+pub spec fn losses_up_to(family: Family, placements: [Placement], count: Int) -> Int {
+  require is_in_range(family, placements) and 0 <= count <= placements.size
+
+  if count == 0 { return 0 }
+  losses_up_to(family, placements, count - 1) + losses_below(family, placements, count - 1)
+}
+
+pub spec fn losses(family: Family, placements: [Placement]) -> Int {
+  require is_in_range(family, placements)
+
+  losses_up_to(family, placements, placements.size)
+}
+
+pub spec fn duplications(placements: [Placement]) -> Int {
+  placements.count(placement => placement.is_duplication)
+}
+
+// Whether `species` covers the species of every sampled gene at or below `gene`.
+spec fn covers_descendants(family: Family, species: Size, gene: Size) -> Bool {
+  every tip in family.genes.nodes[gene].first..=gene {
+    if family.homes[tip] is some(home) { family.species.covers(species, home) }
+  }
+}
+
+// Returns a placement for each node of the gene tree.
+pub fn place(family: Family) -> List<Placement> {
+  claim is_possible(family, result)
+
+  // The species nodes that cover a gene's descendants are just its placement and those above that.
+  claim every gene in 0..family.genes.size() {
+    every species in 0..family.species.size() {
+      covers_descendants(family, species, gene)
+        == family.species.covers(species, result[gene].species)
+    }
+  } by {
+    covers_all(family, result)
+  }
+
+  // No other history has fewer duplications, and none has fewer losses.
+  claim every rival: List<Placement> {
+    if is_possible(family, rival) {
+      duplications(result) <= duplications(rival)
+        and losses(family, result) <= losses(family, rival)
+    }
+  } by {
+    is_fewest(family, result, rival)
+  }
+
+  var placements = List<Placement>()
+  for gene, node in family.genes.nodes {
+    invariant placements.size == gene
+    invariant every placement in placements { placement.species < family.species.size() }
+    invariant every done in 0..gene { is_lowest_at(family, placements, done) }
+
+    placement = if node.fork is some(children) {
+      join(family.species, placements[children.upper].species, placements[children.lower].species)
+    } else {
+      Placement {
+        species: family.homes[gene] else panic("a tip has a home"),
+        is_duplication: false,
+      }
+    }
+
+    placements.push(placement)
+  }
+
+  placements
+}
+
+// Places the parent of two genes that are in the species `a` and `b`.
+fn join(tree: Tree, a: Size, b: Size) -> Placement {
+  require a < tree.size() and b < tree.size()
+  claim is_join(tree, result, a, b)
+
+  species = tree.common_ancestor(a, b)
+  Placement { species, is_duplication: species == a or species == b }
+}
