@@ -8,23 +8,35 @@ part proofs/reconcile
 // a speciation, which happened as `species` split in two.
 pub data Placement { species: Size, is_duplication: Bool }
 
-// The model. A sampled gene is in its own species. The copies from a duplication stay in or below
-// its branch, and those from a speciation go one to each side.
+// The model, for a gene whose children are in the species `a` and `b`. The copies from a
+// duplication stay in or below its branch, and those from a speciation go one to each side.
+pub spec fn can_be_parent(tree: Tree, parent: Placement, a: Size, b: Size) -> Bool {
+  require parent.species < tree.size()
+
+  if parent.is_duplication {
+    return tree.covers(parent.species, a) and tree.covers(parent.species, b)
+  }
+
+  sides = tree.nodes[parent.species].fork else return false
+  (tree.covers(sides.upper, a) and tree.covers(sides.lower, b))
+    or (tree.covers(sides.upper, b) and tree.covers(sides.lower, a))
+}
+
+// On its way from a parent to a child, a line loses a copy at each fork that it passes.
+pub spec fn losses_between(tree: Tree, parent: Placement, a: Size, b: Size) -> Int {
+  require parent.species < tree.size() and a < tree.size() and b < tree.size()
+
+  start = tree.nodes[parent.species].depth + if parent.is_duplication { 0 } else { 1 }
+  (tree.nodes[a].depth - start) + (tree.nodes[b].depth - start)
+}
+
 pub spec fn is_possible_at(family: Family, placements: [Placement], gene: Size) -> Bool {
   here = placements[gene]
   children = family.genes.nodes[gene].fork
     else return family.homes[gene] == here.species and not here.is_duplication
 
   a = placements[children.upper].species
-  b = placements[children.lower].species
-  tree = family.species
-  if here.is_duplication {
-    return tree.covers(here.species, a) and tree.covers(here.species, b)
-  }
-
-  sides = tree.nodes[here.species].fork else return false
-  (tree.covers(sides.upper, a) and tree.covers(sides.lower, b))
-    or (tree.covers(sides.upper, b) and tree.covers(sides.lower, a))
+  can_be_parent(family.species, here, a, placements[children.lower].species)
 }
 
 pub spec fn is_in_range(family: Family, placements: [Placement]) -> Bool {
@@ -37,17 +49,12 @@ pub spec fn is_possible(family: Family, placements: [Placement]) -> Bool {
     and every gene in 0..placements.size { is_possible_at(family, placements, gene) }
 }
 
-// A line loses a copy at each fork that it passes without a speciation in the gene tree. This
-// counts them on the two lines from `gene` to its children.
-pub spec fn losses_below(family: Family, placements: [Placement], gene: Size) -> Int {
+spec fn losses_below(family: Family, placements: [Placement], gene: Size) -> Int {
   require is_in_range(family, placements) and gene < placements.size
 
   children = family.genes.nodes[gene].fork else return 0
-  nodes = family.species.nodes
-  here = placements[gene]
-  start = nodes[here.species].depth + if here.is_duplication { 0 } else { 1 }
-  (nodes[placements[children.upper].species].depth - start)
-    + (nodes[placements[children.lower].species].depth - start)
+  a = placements[children.upper].species
+  losses_between(family.species, placements[gene], a, placements[children.lower].species)
 }
 
 // The losses below the first `count` gene nodes.
