@@ -1,5 +1,6 @@
 // Counts the lines that enter and leave each species branch.
 import ./history { Event, History, one_if, surplus }
+import ./names
 import ./tree { Tree }
 
 // A line leaves a branch at a speciation, or as a sampled gene.
@@ -65,4 +66,16 @@ pub fn accounts(history: History) -> List<Account> {
   }
 
   totals
+}
+
+// Returns the accounts as tab-separated text, with each ancestor after its descendants.
+pub fn as_table(history: History) -> Text {
+  var text = "branch\tentering\tduplications\tlosses\tleaving\n"
+  for species, account in accounts(history) {
+    Account { entering, duplications, losses, leaving } = account
+    name = names.describe(history.family.species, species)
+    text.add("{name}\t{entering}\t{duplications}\t{losses}\t{leaving}\n")
+  }
+
+  text
 }

@@ -60,13 +60,25 @@ fn read_tip(edit input: scan.Scanner, edit seen: Set<Text>) -> Text {
 
 // Reads a name and a branch length, either of which may be missing, and returns the name.
 fn read_label(edit input: scan.Scanner) -> Text {
-  name = if input.skip_to_token() == '\'' { read_quoted(edit input) } else { read_word(edit input) }
+  name = read_name(edit input)
   if input.eat_token(":") {
     _ = input.skip_to_token()
     start = input.offset()
     if read_word(edit input).to_float() is none {
       fail input.error_at(start, "expected a branch length")
     }
+  }
+
+  name
+}
+
+// A tab or a line break in a name would break the map and the table.
+fn read_name(edit input: scan.Scanner) -> Text {
+  is_quoted = input.skip_to_token() == '\''
+  start = input.offset()
+  name = if is_quoted { read_quoted(edit input) } else { read_word(edit input) }
+  if name.bytes.any(byte => byte < ' ') {
+    fail input.error_at(start, "this name has a control character in it")
   }
 
   name

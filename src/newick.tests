@@ -30,6 +30,7 @@ test "a mistake is reported with its place" {
   expect reread("(Homo sapiens,b)") == "1:7 expected a comma or a closing parenthesis"
   expect reread("(a:x,b)") == "1:4 expected a branch length"
   expect reread("('a,b);") == "1:2 this quote is never closed"
+  expect reread("(a,'b\tc');") == "1:4 this name has a control character in it"
   expect reread("(a,b));") == "1:6 expected nothing after the tree"
   expect reread("(a,b);(c,d);") == "1:7 expected nothing after the tree"
   expect parse("(a,b)[never closed") fails scan.ParseError { .. }
