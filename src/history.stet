@@ -70,6 +70,13 @@ pub spec fn surplus(tree: Tree, events: [Event], species: Size) -> Int {
   })
 }
 
+pub fn Event.copies(self) -> Fork? {
+  match @kind {
+    :duplication(copies) | :speciation(copies) => copies
+    :sample(_) | :loss => none
+  }
+}
+
 pub fn History.first_event(self) -> Size { @events.size - 1 }
 
 // The branch in which the family begins.
