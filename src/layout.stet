@@ -1,0 +1,172 @@
+// Works out where the branches and the events go, in pixels. Time runs from left to right.
+//
+// A branch is a level box. From its right side, an arm curves to the left side of each child's box.
+import ./history { History, is_linked }
+import ./lanes { Room, Slot, lane_height }
+import ./lettering
+import ./names
+import ./tree { Tree }
+
+// The space between a branch's edge and its nearest lane.
+pub const padding = 6
+
+const column_width = 28
+const branch_gap = 22
+const shortest_fork = 44
+
+// How far a loss or a sampled gene is from the end of its branch.
+const inset = 14
+
+pub data Rect { left: Int, right: Int, top: Int, bottom: Int }
+pub data Point { x: Int, y: Int }
+
+// There's a Rect for each species node, and a Point for each event.
+pub data Layout { branches: List<Rect>, points: List<Point>, width: Int, height: Int }
+
+// The room that a branch and all below it need.
+type Extent {
+  above: Size,  // This and `below` are measured from the middle of the branch.
+  below: Size,
+  length: Size,
+  forks: Size = 0,   // The most forks on a path from here to a tip.
+  spread: Size = 0,  // The distance between the middles of its children.
+  fork_length: Size = 0,
+}
+
+// Where a branch starts, and how much length it and its descendants have to spare.
+type Anchor { left: Int = 0, middle: Int = 0, spare: Size = 0 }
+
+pub spec fn is_inside(point: Point, branch: Rect) -> Bool {
+  branch.left < point.x <= branch.right
+    and branch.top + padding <= point.y <= branch.bottom - padding
+}
+
+pub fn arrange(history: History) -> Layout {
+  claim result.branches.size == history.family.species.size()
+  claim result.points.size == history.events.size
+
+  // Each event is drawn inside the branch where it happened.
+  claim every at, event in history.events {
+    is_inside(result.points[at], result.branches[event.species])
+  }
+
+  tree = history.family.species
+  assigned = lanes.assign(history)
+  extents = measure(tree, assigned.rooms)
+  branches = place_branches(tree, assigned.rooms, extents)
+
+  var points = List<Point>()
+  for at, event in history.events {
+    invariant points.size == at
+    invariant every done in 0..at {
+      is_inside(points[done], branches[history.events[done].species])
+    }
+
+    prove is_linked(history.family, history.events, at)
+    species = event.species
+    points.push(
+      place_event(event.kind, assigned.slots[at], assigned.rooms[species], branches[species])
+    )
+  }
+
+  whole = extents[tree.root()]
+  Layout { branches, points, width: whole.length, height: whole.above + whole.below }
+}
+
+fn thickness(room: Room) -> Size { room.lanes * lane_height + 2 * padding }
+
+// The length that a branch needs for its events and, if it's an ancestor, for its name above it.
+fn shortest_length(tree: Tree, species: Size, room: Room) -> Size {
+  claim result >= (room.columns + 1) * column_width
+
+  for_events = (room.columns + 1) * column_width + inset
+  if tree.is_tip(species) { return for_events + inset }
+  name = names.label(tree, species) else return for_events
+  max(for_events, lettering.width(name, lettering.ancestor_size) + padding)
+}
+
+fn measure(tree: Tree, rooms: [Room]) -> List<Extent> {
+  var extents = List<Extent>()
+  for species, node in tree.nodes {
+    reach = (thickness(rooms[species]) + branch_gap) / 2
+    length = shortest_length(tree, species, rooms[species])
+    sides = node.fork else {
+      extents.push(Extent { above: reach, below: reach, length })
+      continue
+    }
+
+    (upper, lower) = (extents[sides.upper], extents[sides.lower])
+    spread = (upper.below + lower.above).round_up(2)
+
+    // A long way up or down takes a longer curve, or its lines would run together.
+    fork_length = shortest_fork + spread / 3 + thickness(rooms[species]) / 4
+    extents.push(Extent {
+      above: max(reach + lettering.ancestor_size, spread / 2 + upper.above),
+      below: max(reach, spread / 2 + lower.below),
+      length: length + fork_length + max(upper.length, lower.length),
+      forks: 1 + max(upper.forks, lower.forks),
+      spread,
+      fork_length,
+    })
+  }
+
+  extents
+}
+
+spec fn can_hold(branch: Rect, room: Room) -> Bool {
+  branch.bottom - branch.top == room.lanes * lane_height + 2 * padding
+    and branch.right - branch.left >= (room.columns + 1) * column_width
+}
+
+// The tips line up on the right. A short path shares its spare length among its branches and forks.
+fn place_branches(tree: Tree, rooms: [Room], extents: [Extent]) -> List<Rect> {
+  require rooms.size == tree.size()
+  claim result.size == rooms.size
+  claim every species, branch in result { can_hold(branch, rooms[species]) }
+
+  var branches = List.filled(tree.size(), Rect { left: 0, right: 0, top: 0, bottom: 0 })
+  var anchors = List.filled(tree.size(), Anchor {})
+  anchors[tree.root()].middle = extents[tree.root()].above
+  for species in reverse 0..tree.size() {
+    invariant branches.size == rooms.size
+    invariant every done in species..rooms.size { can_hold(branches[done], rooms[done]) }
+
+    Anchor { left, middle, spare } = anchors[species]
+    extent = extents[species]
+    share = spare / (2 * extent.forks + 1)
+    right = left + shortest_length(tree, species, rooms[species]) + share
+    top = middle - thickness(rooms[species]) / 2
+    branches[species] = Rect { left, right, top, bottom: top + thickness(rooms[species]) }
+
+    sides = tree.nodes[species].fork else continue
+    start = right + extent.fork_length + share
+    available = left + extent.length + spare - start
+    for (child, shift) in [(sides.upper, -extent.spread / 2), (sides.lower, extent.spread / 2)] {
+      anchors[child] = Anchor {
+        left: start,
+        middle: middle + shift,
+        spare: available - extents[child].length,
+      }
+    }
+  }
+
+  branches
+}
+
+fn place_event(kind: history.Kind, slot: Slot, room: Room, branch: Rect) -> Point {
+  proved require can_hold(branch, room)
+  proved require slot.offset <= room.lanes * lane_height and slot.column <= room.columns
+  claim is_inside(result, branch)
+
+  x = match kind {
+    :sample(_) => branch.right - inset
+    :loss => branch.left + inset
+    :speciation(_) => branch.right
+    :duplication(_) => {
+      step = (branch.right - branch.left - inset) / (room.columns + 1)
+      branch.left + (slot.column + 1) * step
+    }
+  }
+
+  Point { x, y: branch.top + padding + slot.offset }
+}

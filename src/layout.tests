@@ -1,0 +1,49 @@
+import ./history { infer }
+import ./samples { Sample, family_of }
+
+fn overlap(a: Rect, b: Rect) -> Bool {
+  a.left <= b.right and b.left <= a.right and a.top <= b.bottom and b.top <= a.bottom
+}
+
+test "a branch is as wide as its lines need" {
+  layout = arrange(infer(family_of("((A,B),C);", "((a1,a2),(a3,b));")))
+
+  // A has three genes, and B has one and a loss. Nothing enters C.
+  expect layout.branches.map(branch => branch.bottom - branch.top) == [66, 48, 48, 12, 12]
+}
+
+test "branches and forks keep apart, and the tips line up" (sample: Sample) {
+  family = sample.family()
+  layout = arrange(infer(family))
+  var shapes = List<Rect>()  // Each branch, stretched to take in its fork.
+  for species, node in family.species.nodes {
+    var shape = layout.branches[species]
+    if node.fork is some(sides) {
+      (upper, lower) = (layout.branches[sides.upper], layout.branches[sides.lower])
+      expect shape.right < upper.left and upper.left == lower.left and upper.bottom < lower.top
+      shape.right = upper.left - 1
+      shape.top = min(shape.top, upper.top)
+      shape.bottom = max(shape.bottom, lower.bottom)
+    } else {
+      expect shape.right == layout.width
+    }
+
+    expect shape.left >= 0 and shape.top >= 0 and shape.bottom <= layout.height
+    expect shapes.all(other => not overlap(shape, other))
+    shapes.push(shape)
+  }
+}
+
+test "every line runs forward in time, and no two marks touch" (sample: Sample) {
+  history = infer(sample.family())
+  points = arrange(history).points
+  for at, point in points {
+    if history.events[at].copies() is some(copies) {
+      expect point.x < points[copies.upper].x and point.x < points[copies.lower].x
+    }
+
+    expect points[..at].all(
+      other => (point.x - other.x).abs() > 10 or (point.y - other.y).abs() > 10
+    )
+  }
+}
