@@ -1,4 +1,4 @@
-// genetrees SPECIES GENES MAP [-o FILE]
+// genetrees SPECIES GENES MAP [-o FILE] [--table]
 //
 // This is the only module that reads or writes anything.
 import cli
@@ -8,18 +8,24 @@ import ./family { Family }
 import ./history
 import ./ledger
 import ./newick
+import ./picture
 import ./tree { Tree }
 
-// Infers a gene family's duplications and losses inside a species tree.
+// Draws a gene tree inside a species tree as SVG, with its duplications and losses.
 data Options {
   species: cli.File,  // the species tree, in Newick format
   genes: cli.File,    // the gene tree, in Newick format
   map: cli.File,      // a line for each gene, with its name and then its species
   out: cli.File?,     // save to this file, instead of printing
+  as_table: Bool,     // write each branch's counts, instead of the picture
 }
 
 Options is cli.Cli {
-  species as "SPECIES", genes as "GENES", map as "MAP", out as "-o --out FILE"
+  species as "SPECIES",
+  genes as "GENES",
+  map as "MAP",
+  out as "-o --out FILE",
+  as_table as "--table"
 }
 
 table Problem   | exit_code: u8 {
@@ -73,7 +79,8 @@ fn write_output(options: Options, output: Str) {
 
 fn run(options: Options) {
   inferred = history.infer(read_family(options))
-  write_output(options, ledger.as_table(inferred))
+  output = if options.as_table { ledger.as_table(inferred) } else { picture.draw(inferred) }
+  write_output(options, output)
 }
 
 fn main() -> u8 {

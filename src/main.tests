@@ -29,9 +29,19 @@ fn refusal(exit_code: u8, message: Str) -> CommandResult {
 
 test "the table is printed or saved" with scenarios {
   with_tool(() => {
-    expect run_command("species genes map") == CommandResult { stdout: table_text }
-    expect run_command("species genes map -o out") == CommandResult {}
+    expect run_command("species genes map --table") == CommandResult { stdout: table_text }
+    expect run_command("species genes map --table -o out") == CommandResult {}
     expect read_file("out") == table_text
+  })
+}
+
+test "the picture is printed or saved" with scenarios {
+  with_tool(() => {
+    printed = run_command("species genes map")
+    expect printed.exit_code == 0 and printed.stderr == ""
+    expect printed.stdout.starts_with("<svg ") and printed.stdout.ends_with("</svg>\n")
+    expect run_command("species genes map -o out") == CommandResult {}
+    expect read_file("out") == printed.stdout
   })
 }
 
@@ -39,7 +49,7 @@ test "a byte-order mark is skipped" with scenarios {
   with_tool(() => {
     write_file("species", "\u{feff}{species_text}")
     write_file("map", "\u{feff}h1\tHuman\r\nm1\tMouse\r\nc1\tHen\r\n")
-    expect run_command("species genes map") == CommandResult { stdout: table_text }
+    expect run_command("species genes map --table") == CommandResult { stdout: table_text }
   })
 }
 

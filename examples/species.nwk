@@ -1,0 +1,1 @@
+((((Human,Mouse)Mammals,(Chicken,Anole)Reptiles)Amniotes,Frog)Tetrapods,(Zebrafish,Medaka)Teleosts)Bony_vertebrates;

@@ -1,0 +1,37 @@
+// How events and gene lines look. Each event has its own shape, so none depends on color.
+import markup
+import ./layout { Point }
+
+pub const ink = "#2f3742"
+
+pub type Mark = origin | speciation | duplication | loss | gene
+
+pub fn draw(mark: Mark, at: Point, color: Str) -> Html {
+  Point { x, y } = at
+  shape: Html = match mark {
+    :origin => `<path d="M-3-6L7 0L-3 6Z"/>`
+    :speciation => `<circle r="3.5" fill="white" stroke-width="1.6"/>`
+    :duplication => `<rect x="-5" y="-5" width="10" height="10"/>`
+    :loss => `<path d="M-4-4L4 4M-4 4L4-4" stroke-width="2.2" stroke-linecap="round"/>`
+    :gene => `<circle r="4"/>`
+  }
+
+  """
+    <g class="{mark.name}" transform="translate({x} {y})" fill="{color}" stroke="{color}">{shape}</g>
+
+    """
+}
+
+pub fn line(path: Str, color: Str) -> Html {
+  """
+    <path d="{path}" stroke="{color}" stroke-width="2"/>
+
+    """
+}
+
+pub fn lost_line(path: Str, color: Str) -> Html {
+  """
+    <path d="{path}" stroke="{color}" stroke-width="1.2" stroke-dasharray="2 4" opacity="0.7"/>
+
+    """
+}

@@ -1,0 +1,172 @@
+// Draws a history as SVG.
+//
+// Styles are attributes and not a style sheet, since drawing programs keep those more reliably.
+import markup
+import ./history { History }
+import ./layout { Layout, Point, Rect }
+import ./ledger { Account }
+import ./lettering { ancestor_size, gene_size, species_size }
+import ./marks { ink }
+import ./names
+
+const margin = 28
+const label_gap = 10
+
+pub fn draw(history: History) -> Text {
+  placed = layout.arrange(history)
+  tree = history.family.species
+  genes = history.family.genes.nodes.filter(node => node.fork is none).map(node => node.name)
+  living = List.filled_by(tree.size(), species => species).filter(species => tree.is_tip(species))
+  species_left = placed.width + widest(genes, gene_size) + 3 * label_gap
+  species_names = living.map(species => names.describe(tree, species))
+  width = species_left + widest(species_names, species_size) + 2 * margin
+  height = placed.height + 2 * margin
+
+  svg: Html = """
+    <svg xmlns="http://www.w3.org/2000/svg" width="{width}" height="{height}" viewBox="0 0 {width} {height}" font-family="Helvetica, Arial, sans-serif" fill="{ink}">
+    <rect width="{width}" height="{height}" fill="white"/>
+    <g transform="translate({margin} {margin})">
+    <g id="branches" stroke-width="2" stroke-linejoin="round">
+    {draw_branches(history, placed)}</g>
+    <g id="lines" fill="none" stroke-linejoin="round" stroke-linecap="round">
+    {draw_lines(history, placed)}</g>
+    <g id="events">
+    {draw_events(history, placed)}</g>
+    <g id="gene-names" font-size="{gene_size}">
+    {draw_gene_names(history, placed)}</g>
+    <g id="species-names">
+    {draw_species_names(history, placed, species_left)}</g>
+    </g>
+    </svg>
+
+    """
+  svg.xml()
+}
+
+fn widest(texts: [Text], font_size: Size) -> Int {
+  texts.map(text => lettering.width(text, font_size)).max() else panic("a tree has a tip")
+}
+
+// A curve that's level at both ends. A fork's lines and edges all have this shape, over the same
+// span of x. So a line that's inside an arm at both ends is inside it all the way.
+fn curve(from: Point, to: Point) -> Text {
+  reach = (to.x - from.x) * 2 / 5
+  "C{from.x + reach} {from.y} {to.x - reach} {to.y} {to.x} {to.y}"
+}
+
+// A branch's box, joined to the arm that leads to it from its parent.
+fn outline(branch: Rect, parent: Rect?) -> Text {
+  Rect { left, right, top, bottom } = branch
+  from = parent else return "M{left} {top}H{right}V{bottom}H{left}Z"
+  upper_edge = curve(Point { x: from.right, y: from.top }, Point { x: left, y: top })
+  lower_edge = curve(Point { x: left, y: bottom }, Point { x: from.right, y: from.bottom })
+  "M{from.right} {from.top}{upper_edge}H{right}V{bottom}H{left}{lower_edge}Z"
+}
+
+fn sum_of(account: Account) -> Text {
+  duplications = account.duplications.with_noun("duplication", "duplications")
+  losses = account.losses.with_noun("loss", "losses")
+  "{account.entering} in + {duplications} − {losses} = {account.leaving} out"
+}
+
+// A branch that no line enters is paler, and goes underneath.
+fn draw_branches(history: History, placed: Layout) -> List<Html> {
+  tree = history.family.species
+  var empty = List<Html>(), occupied = List<Html>()
+  for species, account in ledger.accounts(history) {
+    parent = tree.nodes[species].parent.map(parent => placed.branches[parent])
+    color = if account.entering == 0 { "#f1f0ec" } else { "#e6e3da" }
+    shape: Html = """
+      <path d="{outline(placed.branches[species], parent)}" fill="{color}" stroke="{color}"><title>{names.describe(tree, species)}: {sum_of(account)}</title></path>
+
+      """
+    if account.entering == 0 { empty.push(shape) } else { occupied.push(shape) }
+  }
+
+  empty + occupied
+}
+
+// The path from one event to the event `next`, which ends one of its copies.
+fn route(history: History, placed: Layout, event: Size, next: Size) -> Text {
+  (from, to) = (placed.points[event], placed.points[next])
+  if history.events[event].kind is :duplication(_) { return "M{from.x} {from.y}V{to.y}H{to.x}" }
+  entry = Point { x: placed.branches[history.events[next].species].left, y: to.y }
+  "M{from.x} {from.y}{curve(from, entry)}H{to.x}"
+}
+
+fn start_of_family(history: History, placed: Layout) -> Point {
+  Point { x: placed.branches[history.origin()].left + 4, y: placed.points[history.first_event()].y }
+}
+
+// Lost lines go underneath, so that they never hide a line that survives.
+fn draw_lines(history: History, placed: Layout) -> List<Html> {
+  start = start_of_family(history, placed)
+  first_path = "M{start.x} {start.y}H{placed.points[history.first_event()].x}"
+  var lost = List<Html>(), surviving: List<Html> = [marks.line(first_path, ink)]
+  for at, event in history.events {
+    copies = event.copies() else continue
+    for next in [copies.upper, copies.lower] {
+      path = route(history, placed, at, next)
+      if history.events[next].kind is :loss {
+        lost.push(marks.lost_line(path, ink))
+      } else {
+        surviving.push(marks.line(path, ink))
+      }
+    }
+  }
+
+  lost + surviving
+}
+
+fn draw_events(history: History, placed: Layout) -> List<Html> {
+  var drawn: List<Html> = [marks.draw(:origin, start_of_family(history, placed), ink)]
+  for at, event in history.events {
+    mark: marks.Mark = match event.kind {
+      :sample(_) => :gene
+      :loss => :loss
+      :duplication(_) => :duplication
+      :speciation(_) => :speciation
+    }
+
+    drawn.push(marks.draw(mark, placed.points[at], ink))
+  }
+
+  drawn
+}
+
+fn draw_gene_names(history: History, placed: Layout) -> List<Html> {
+  var drawn = List<Html>()
+  for at, event in history.events {
+    :sample(gene) = event.kind else continue
+    baseline = placed.points[at].y + gene_size / 3
+    drawn.push("""
+      <text x="{placed.width + label_gap}" y="{baseline}">{history.family.genes.nodes[gene].name}</text>
+
+      """)
+  }
+
+  drawn
+}
+
+// An ancestor's name goes above its branch. A living species' goes beyond its genes, after a bar.
+fn draw_species_names(history: History, placed: Layout, left: Int) -> List<Html> {
+  var drawn = List<Html>()
+  for species, branch in placed.branches {
+    name = names.label(history.family.species, species) else continue
+    if history.family.species.is_tip(species) {
+      baseline = (branch.top + branch.bottom) / 2 + species_size / 3
+      drawn.push("""
+        <path d="M{left - label_gap} {branch.top}V{branch.bottom}" stroke="#c9c4b5" stroke-width="2"/>
+        <text x="{left}" y="{baseline}" font-size="{species_size}" font-weight="bold" font-style="italic">{name}</text>
+
+        """)
+    } else {
+      drawn.push("""
+        <text x="{(branch.left + branch.right) / 2}" y="{branch.top - 7}" font-size="{ancestor_size}" text-anchor="middle" fill="#6f6a5b">{name}</text>
+
+        """)
+    }
+  }
+
+  drawn
+}

@@ -1,0 +1,38 @@
+import ./family { Family }
+import ./history { infer }
+import ./newick
+import ./samples { Sample, family_of }
+
+test "each branch has its counts as a tooltip" {
+  svg = draw(infer(family_of("((A,B),C)Root;", "((a,c),b);")))
+  expect svg.contains("<title>Root: 1 in + 1 duplication − 0 losses = 2 out</title>")
+  expect svg.contains("<title>A: 2 in + 0 duplications − 1 loss = 1 out</title>")
+}
+
+test "a name can't add markup" {
+  family = Family(newick.parse("'<b>&';"), newick.parse("'</svg>';"), "</svg> <b>&")
+  svg = draw(infer(family))
+  expect svg.contains(">&lt;b&gt;&amp;</text>") and svg.contains(">&lt;/svg&gt;</text>")
+  expect svg.count("</svg>") == 1 and not svg.contains("<b>")
+}
+
+// The text of the group with this id, up to the next group that has one.
+fn layer(svg: Str, id: Str) -> Str {
+  rest = svg.cut_text("<g id=\"{id}\"").1 else panic("there's no such layer")
+  rest.cut_text("<g id=").0
+}
+
+test "every event has one line and one mark, and every gene its name" (sample: Sample) {
+  history = infer(sample.family())
+  svg = draw(history)
+  expect layer(svg, "lines").count("<path") == history.events.size
+  events = layer(svg, "events")
+  expect events.count(`class="origin"`) == 1
+  expect events.count(`class="duplication"`) == history.duplication_count()
+  expect events.count(`class="loss"`) == history.loss_count()
+  expect events.count(`class="gene"`) == sample.gene_count
+  expect events.count("class=") == 1 + history.events.size
+  for node in history.family.genes.nodes {
+    if node.fork is none { expect layer(svg, "gene-names").count(">{node.name}<") == 1 }
+  }
+}
