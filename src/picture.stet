@@ -2,6 +2,7 @@
 //
 // Styles are attributes and not a style sheet, since drawing programs keep those more reliably.
 import markup
+import ./colors
 import ./history { History }
 import ./layout { Layout, Point, Rect }
 import ./ledger { Account }
@@ -14,6 +15,7 @@ const label_gap = 10
 
 pub fn draw(history: History) -> Text {
   placed = layout.arrange(history)
+  line_colors = colors.of_lines(history)
   tree = history.family.species
   genes = history.family.genes.nodes.filter(node => node.fork is none).map(node => node.name)
   living = List.filled_by(tree.size(), species => species).filter(species => tree.is_tip(species))
@@ -29,11 +31,11 @@ pub fn draw(history: History) -> Text {
     <g id="branches" stroke-width="2" stroke-linejoin="round">
     {draw_branches(history, placed)}</g>
     <g id="lines" fill="none" stroke-linejoin="round" stroke-linecap="round">
-    {draw_lines(history, placed)}</g>
+    {draw_lines(history, placed, line_colors)}</g>
     <g id="events">
-    {draw_events(history, placed)}</g>
+    {draw_events(history, placed, line_colors)}</g>
     <g id="gene-names" font-size="{gene_size}">
-    {draw_gene_names(history, placed)}</g>
+    {draw_gene_names(history, placed, line_colors)}</g>
     <g id="species-names">
     {draw_species_names(history, placed, species_left)}</g>
     </g>
@@ -75,7 +77,7 @@ fn draw_branches(history: History, placed: Layout) -> List<Html> {
   var empty = List<Html>(), occupied = List<Html>()
   for species, account in ledger.accounts(history) {
     parent = tree.nodes[species].parent.map(parent => placed.branches[parent])
-    color = if account.entering == 0 { "#f1f0ec" } else { "#e6e3da" }
+    color = if account.entering == 0 { "#f3f2ee" } else { "#e9e6de" }
     shape: Html = """
       <path d="{outline(placed.branches[species], parent)}" fill="{color}" stroke="{color}"><title>{names.describe(tree, species)}: {sum_of(account)}</title></path>
 
@@ -99,7 +101,7 @@ fn start_of_family(history: History, placed: Layout) -> Point {
 }
 
 // Lost lines go underneath, so that they never hide a line that survives.
-fn draw_lines(history: History, placed: Layout) -> List<Html> {
+fn draw_lines(history: History, placed: Layout, line_colors: [Text]) -> List<Html> {
   start = start_of_family(history, placed)
   first_path = "M{start.x} {start.y}H{placed.points[history.first_event()].x}"
   var lost = List<Html>(), surviving: List<Html> = [marks.line(first_path, ink)]
@@ -108,9 +110,9 @@ fn draw_lines(history: History, placed: Layout) -> List<Html> {
     for next in [copies.upper, copies.lower] {
       path = route(history, placed, at, next)
       if history.events[next].kind is :loss {
-        lost.push(marks.lost_line(path, ink))
+        lost.push(marks.lost_line(path, line_colors[next]))
       } else {
-        surviving.push(marks.line(path, ink))
+        surviving.push(marks.line(path, line_colors[next]))
       }
     }
   }
@@ -118,7 +120,7 @@ fn draw_lines(history: History, placed: Layout) -> List<Html> {
   lost + surviving
 }
 
-fn draw_events(history: History, placed: Layout) -> List<Html> {
+fn draw_events(history: History, placed: Layout, line_colors: [Text]) -> List<Html> {
   var drawn: List<Html> = [marks.draw(:origin, start_of_family(history, placed), ink)]
   for at, event in history.events {
     mark: marks.Mark = match event.kind {
@@ -128,19 +130,19 @@ fn draw_events(history: History, placed: Layout) -> List<Html> {
       :speciation(_) => :speciation
     }
 
-    drawn.push(marks.draw(mark, placed.points[at], ink))
+    drawn.push(marks.draw(mark, placed.points[at], line_colors[at]))
   }
 
   drawn
 }
 
-fn draw_gene_names(history: History, placed: Layout) -> List<Html> {
+fn draw_gene_names(history: History, placed: Layout, line_colors: [Text]) -> List<Html> {
   var drawn = List<Html>()
   for at, event in history.events {
     :sample(gene) = event.kind else continue
     baseline = placed.points[at].y + gene_size / 3
     drawn.push("""
-      <text x="{placed.width + label_gap}" y="{baseline}">{history.family.genes.nodes[gene].name}</text>
+      <text x="{placed.width + label_gap}" y="{baseline}" fill="{line_colors[at]}">{history.family.genes.nodes[gene].name}</text>
 
       """)
   }
