@@ -6,6 +6,7 @@ import ./colors
 import ./history { History }
 import ./layout { Layout, Point, Rect }
 import ./ledger { Account }
+import ./legend
 import ./lettering { ancestor_size, gene_size, species_size }
 import ./marks { ink }
 import ./names
@@ -21,8 +22,9 @@ pub fn draw(history: History) -> Text {
   living = List.filled_by(tree.size(), species => species).filter(species => tree.is_tip(species))
   species_left = placed.width + widest(genes, gene_size) + 3 * label_gap
   species_names = living.map(species => names.describe(tree, species))
-  width = species_left + widest(species_names, species_size) + 2 * margin
-  height = placed.height + 2 * margin
+  key = legend.draw(history, top: placed.height)
+  width = max(species_left + widest(species_names, species_size), key.width) + 2 * margin
+  height = placed.height + legend.height + 2 * margin
 
   svg: Html = """
     <svg xmlns="http://www.w3.org/2000/svg" width="{width}" height="{height}" viewBox="0 0 {width} {height}" font-family="Helvetica, Arial, sans-serif" fill="{ink}">
@@ -38,6 +40,8 @@ pub fn draw(history: History) -> Text {
     {draw_gene_names(history, placed, line_colors)}</g>
     <g id="species-names">
     {draw_species_names(history, placed, species_left)}</g>
+    <g id="legend">
+    {key.shapes}</g>
     </g>
     </svg>
 

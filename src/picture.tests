@@ -36,3 +36,10 @@ test "every event has one line and one mark, and every gene its name" (sample: S
     if node.fork is none { expect layer(svg, "gene-names").count(">{node.name}<") == 1 }
   }
 }
+
+test "the legend counts each kind of event" {
+  svg = draw(infer(family_of("((A,B),C);", "((a,c),b);")))
+  for caption in ["1 duplication", "3 losses", "4 speciations", "3 sampled genes"] {
+    expect layer(svg, "legend").contains(">{caption}<")
+  }
+}
