@@ -81,7 +81,7 @@ fn draw_branches(history: History, placed: Layout) -> List<Html> {
   var empty = List<Html>(), occupied = List<Html>()
   for species, account in ledger.accounts(history) {
     parent = tree.nodes[species].parent.map(parent => placed.branches[parent])
-    color = if account.entering == 0 { "#f3f2ee" } else { "#e9e6de" }
+    color = if account.entering == 0 { "#eeece6" } else { "#e6e2d7" }
     shape: Html = """
       <path d="{outline(placed.branches[species], parent)}" fill="{color}" stroke="{color}"><title>{names.describe(tree, species)}: {sum_of(account)}</title></path>
 
