@@ -1,0 +1,57 @@
+#!/usr/bin/env python3
+"""Runs $PROGRAM on trees that are huge, deep or full of losses, whose answers are known."""
+import os
+import subprocess
+
+
+def ladder(tips):
+    return "(" * (len(tips) - 1) + tips[0] + "".join(",%s)" % tip for tip in tips[1:])
+
+
+def balanced(tips):
+    half = len(tips) // 2
+    return "(%s,%s)" % (balanced(tips[:half]), balanced(tips[half:])) if half else tips[0]
+
+
+def run(*options):
+    command = [os.environ["PROGRAM"], "species", "genes", "map", *options]
+    return subprocess.run(command, check=True, stdout=subprocess.PIPE, timeout=60).stdout
+
+
+def check(species_tree, gene_tree, homes, duplications, losses):
+    gene_map = "".join("%s %s\n" % pair for pair in homes)
+    for name, text in [("species", species_tree), ("genes", gene_tree), ("map", gene_map)]:
+        with open(name, "w") as file:
+            file.write(text)
+
+    rows = [line.split(b"\t") for line in run("--table").splitlines()[1:]]
+    assert sum(int(row[2]) for row in rows) == duplications
+    assert sum(int(row[3]) for row in rows) == losses
+
+    svg = run()
+    assert svg.endswith(b"</svg>\n")
+    assert svg.count(b'class="duplication"') == duplications + 1  # The legend has one more.
+    assert svg.count(b'class="loss"') == losses + 1
+
+
+names = ["n%d" % number for number in range(100_000)]
+same_names = [(name, name) for name in names]
+
+# Two trees that agree, and are as deep as they can be.
+check(ladder(names), ladder(names), same_names, duplications=0, losses=0)
+
+# Two copies of a whole balanced tree.
+half = names[:50_000]
+copies = ["copy" + name for name in half]
+check(balanced(half), "(%s,%s)" % (balanced(half), balanced(copies)),
+      same_names + list(zip(copies, half)), duplications=1, losses=0)
+
+# One long chain of duplications, in a single species.
+check("Only", ladder(names), [(name, "Only") for name in names], duplications=99_999, losses=0)
+
+# Opposite ladders put every gene ancestor at the root. All but the lowest are duplications, and each
+# gene loses a copy at every fork above its species, apart from two at that one speciation.
+count = 600
+depths = [count - 1] + list(range(count - 1, 0, -1))
+check(ladder(names[:count]), ladder(names[:count][::-1]), same_names[:count],
+      duplications=count - 2, losses=sum(depths) - 2)

@@ -1,0 +1,134 @@
+#!/usr/bin/env python3
+"""Draws random families with $PROGRAM, and checks the rules from the SVG's geometry alone."""
+import os
+import random
+import re
+import subprocess
+from collections import Counter
+from xml.etree import ElementTree
+
+
+def random_tree(tips):
+    if len(tips) == 1:
+        return tips[0]
+    split = random.randrange(1, len(tips))
+    return (random_tree(tips[:split]), random_tree(tips[split:]))
+
+
+def newick(tree):
+    return tree if isinstance(tree, str) else "(%s,%s)" % tuple(map(newick, tree))
+
+
+def sorted_tree(tree):
+    return tree if isinstance(tree, str) else tuple(sorted(map(sorted_tree, tree), key=str))
+
+
+def numbers(text):
+    return [int(number) for number in re.findall(r"-?\d+", text)]
+
+
+def points_along(path, steps):
+    """Returns points along an SVG path, with `steps` of them for each curve or straight piece."""
+    points = []
+    for command, text in re.findall(r"([A-Z])([^A-Z]*)", path):
+        values = numbers(text)
+        if command == "M":
+            points.append(tuple(values))
+        elif command != "Z":
+            start = points[-1]
+            if command == "C":
+                controls = [start, values[0:2], values[2:4], values[4:6]]
+            else:
+                end = {"H": (values[0], start[1]), "V": (start[0], values[0])}[command]
+                controls = [start, start, end, end]
+            for step in range(1, steps + 1):
+                t = step / steps
+                weights = [(1 - t) ** 3, 3 * t * (1 - t) ** 2, 3 * t * t * (1 - t), t ** 3]
+                points.append(tuple(
+                    round(sum(w * control[axis] for w, control in zip(weights, controls)), 6)
+                    for axis in (0, 1)))
+    return points
+
+
+class Branch:
+    def __init__(self, path):
+        self.name, counts = path[0].text.split(": ")
+        self.counts = numbers(counts)
+        self.outline = points_along(path.get("d"), 24)
+        self.left = min(x for x, _ in self.outline)
+        self.right = max(x for x, _ in self.outline)
+
+    def holds(self, point):
+        x, y = point
+        if not self.left < x <= self.right:
+            return False
+        edges = zip(self.outline, self.outline[1:] + self.outline[:1])
+        heights = [ay + (by - ay) * (x - ax) / (bx - ax)
+                   for (ax, ay), (bx, by) in edges if min(ax, bx) < x <= max(ax, bx)]
+        return min(heights) + 2 < y < max(heights) - 2
+
+
+def check(svg, gene_tree, homes):
+    layers = {group.get("id"): group for group in ElementTree.fromstring(svg).iter()}
+    branches = [Branch(path) for path in layers["branches"]]
+    marks = {tuple(numbers(mark.get("transform"))): mark.get("class") for mark in layers["events"]}
+    assert len(marks) == len(layers["events"]), "two marks are in one place"
+
+    # Each line joins two marks, and stays inside the branch where it ends.
+    tallies = {branch: Counter() for branch in branches}
+    branch_at, children = {}, {point: [] for point in marks}
+    for path in layers["lines"]:
+        points = points_along(path.get("d"), 6)
+        start, end = points[0], points[-1]
+        [branch] = [branch for branch in branches if branch.holds(end)]
+        assert all(map(branch.holds, points[1:])), "a line leaves " + branch.name
+        assert any(other.holds(start) for other in branches)
+        assert (marks[end] == "loss") == ("stroke-dasharray" in path.attrib)
+        assert end not in branch_at, "two lines end at one mark"
+        branch_at[end] = branch
+        children[start].append(end)
+        tallies[branch][marks[end]] += 1
+        tallies[branch]["entering"] += marks[start] != "duplication"
+    assert len(branch_at) == len(marks) - 1
+
+    for branch, tally in tallies.items():
+        leaving = tally["speciation"] + tally["gene"]
+        assert leaving == tally["entering"] + tally["duplication"] - tally["loss"]
+        assert branch.counts == [tally["entering"], tally["duplication"], tally["loss"], leaving]
+
+    def name_beside(point, layer):
+        texts = [text for text in layers[layer] if text.text]
+        return min(texts, key=lambda text: abs(int(text.get("y")) - 4 - point[1])).text
+
+    # Following the solid lines gives back the gene tree, with each gene in its own species.
+    def survivors(point):
+        expected = {"origin": 1, "speciation": 2, "duplication": 2, "gene": 0, "loss": 0}
+        assert len(children[point]) == expected[marks[point]]
+        if marks[point] == "gene":
+            gene, branch = name_beside(point, "gene-names"), branch_at[point]
+            tip_end = [y for x, y in branch.outline if x == branch.right]
+            middle = (branch.right, (min(tip_end) + max(tip_end)) / 2)
+            assert homes[gene] == branch.name == name_beside(middle, "species-names")
+            return gene
+        found = tuple(filter(None, map(survivors, children[point])))
+        return found[0] if len(found) == 1 else found
+
+    [origin] = [point for point, mark in marks.items() if mark == "origin"]
+    assert sorted_tree(survivors(origin)) == sorted_tree(gene_tree)
+
+
+for seed in range(150):
+    print("seed", seed)
+    random.seed(seed)
+    species = ["S%d" % number for number in range(random.randint(1, 12))]
+    homes = {"g%d" % number: random.choice(species) for number in range(random.randint(1, 25))}
+    gene_tree = random_tree(list(homes))
+    inputs = {
+        "species": newick(random_tree(species)),
+        "genes": newick(gene_tree),
+        "map": "".join("%s %s\n" % pair for pair in homes.items()),
+    }
+    for name, text in inputs.items():
+        with open(name, "w") as file:
+            file.write(text)
+    check(subprocess.check_output([os.environ["PROGRAM"], *inputs]), gene_tree, homes)
