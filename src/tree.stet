@@ -99,6 +99,17 @@ pub proof fn descends(tree: Tree, ancestor: Size, node: Size) {
   }
 }
 
+// The other claims lean on `covers`, so this ties it to the links from children to their parents.
+pub proof fn covers_follows_parents(tree: Tree, ancestor: Size, node: Size) {
+  require ancestor < tree.size() and node < tree.size()
+  claim tree.covers(ancestor, node)
+    == (node == ancestor
+      or (tree.nodes[node].parent is some(parent) and tree.covers(ancestor, parent)))
+
+  descends(tree, ancestor, node)
+  if tree.nodes[node].parent is some(parent) { descends(tree, ancestor, parent) }
+}
+
 // Builds a Tree from its tips up.
 pub type Builder { nodes: List<Node> = [] }
 
