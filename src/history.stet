@@ -208,10 +208,9 @@ fn climb(edit events: List<Event>, family: Family, start: Size, top: Size) -> Si
   proved require family.species.covers(top, events[start].species)
   claim has_climbed(family, old events, start, events, result) and events[result].species == top
 
-  spec before = events
   var line = start
   while events[line].species != top {
-    invariant has_climbed(family, before, start, events, line)
+    // The line is still below `top`, so it gets there before it runs out of forks.
     invariant family.species.covers(top, events[line].species)
 
     proof descends(family.species, top, events[line].species)

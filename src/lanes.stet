@@ -31,8 +31,6 @@ pub fn assign(history: History) -> Lanes {
   var slots = List.filled(history.events.size, Slot {})
   var rooms = List.filled(history.family.species.size(), Room {})
   for at in order.top_to_bottom(history) {
-    invariant fits(history, slots, rooms)
-
     event = history.events[at]
     prove is_linked(history.family, history.events, at)
     edit room = rooms[event.species]

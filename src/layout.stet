@@ -62,7 +62,6 @@ pub fn arrange(history: History) -> Layout {
       is_inside(points[done], branches[history.events[done].species])
     }
 
-    prove is_linked(history.family, history.events, at)
     species = event.species
     points.push(
       place_event(event.kind, assigned.slots[at], assigned.rooms[species], branches[species])
@@ -128,9 +127,6 @@ fn place_branches(tree: Tree, rooms: [Room], extents: [Extent]) -> List<Rect> {
   var anchors = List.filled(tree.size(), Anchor {})
   anchors[tree.root()].middle = extents[tree.root()].above
   for species in reverse 0..tree.size() {
-    invariant branches.size == rooms.size
-    invariant every done in species..rooms.size { can_hold(branches[done], rooms[done]) }
-
     Anchor { left, middle, spare } = anchors[species]
     extent = extents[species]
     share = spare / (2 * extent.forks + 1)

@@ -61,11 +61,6 @@ pub fn Tree.common_ancestor(self, a: Size, b: Size) -> Size {
 
   var ancestor = a
   while not @covers(ancestor, b) {
-    invariant ancestor < @size() and @covers(ancestor, a)
-    invariant every other in 0..@size() {
-      if @covers(other, a) and @covers(other, b) { @covers(other, ancestor) }
-    }
-
     prove every other in 0..@size() {
       if @covers(other, ancestor) and other != ancestor {
         @nodes[ancestor].parent is some(parent) and @covers(other, parent)

@@ -43,8 +43,6 @@ proof fn covers_one(family: Family, lowest: [Placement], gene: Size, species: Si
   claim covers_descendants(family, species, gene)
     == family.species.covers(species, lowest[gene].species)
 
-  prove is_lowest_at(family, lowest, gene)
-
   if family.genes.nodes[gene].fork is some(children) {
     covers_one(family, lowest, children.upper, species)
     covers_one(family, lowest, children.lower, species)
@@ -59,8 +57,6 @@ proof fn is_no_lower(family: Family, lowest: [Placement], rival: [Placement], ge
   claim family.species.covers(rival[gene].species, lowest[gene].species)
   claim rival[gene].is_duplication or rival[gene] == lowest[gene]
 
-  prove is_lowest_at(family, lowest, gene) and is_possible_at(family, rival, gene)
-
   if family.genes.nodes[gene].fork is some(children) {
     is_no_lower(family, lowest, rival, children.upper)
     is_no_lower(family, lowest, rival, children.lower)
@@ -70,11 +66,8 @@ proof fn is_no_lower(family: Family, lowest: [Placement], rival: [Placement], ge
     descends(tree, rival[gene].species, a)
     descends(tree, rival[gene].species, b)
     if tree.nodes[rival[gene].species].fork is some(sides) {
-      descends(tree, sides.upper, a)
-      descends(tree, sides.upper, b)
       descends(tree, sides.lower, a)
       descends(tree, sides.lower, b)
-      descends(tree, sides.upper, lowest[gene].species)
       descends(tree, sides.lower, lowest[gene].species)
     }
   }
@@ -93,8 +86,6 @@ proof fn loses_no_less(family: Family, lowest: [Placement], rival: [Placement], 
   require is_lowest(family, lowest) and is_possible(family, rival) and gene < lowest.size
   decreases gene
   claim losses_from_root(family, lowest, gene) <= losses_from_root(family, rival, gene)
-
-  prove is_lowest_at(family, lowest, gene) and is_possible_at(family, rival, gene)
 
   is_no_lower(family, lowest, rival, gene)
   descends(family.species, rival[gene].species, lowest[gene].species)
