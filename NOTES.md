@@ -15,3 +15,20 @@
 5. The lines leaving a branch equal those entering, plus duplications, minus losses.
 6. Every event is marked in the picture, in the branch where it happened.
 7. Input that's wrong is refused with the reason, and my input files are never overwritten.
+
+## Other rules that a user would notice
+- Species are drawn in the order in which they're written. Only gene lines are reordered, and a tie
+  keeps the gene tree's order.
+- Parentheses around a single child are dropped, with their label. The final semicolon is optional,
+  and a second tree in a file is refused.
+- A name can't have a control character in it. One with spaces needs quotes in Newick, and a gene
+  that has one needs a tab after it in the map.
+- A map may repeat a line, but may not give a gene in the tree two species.
+- Underscores in a species' name are shown as spaces. Gene names are shown as written, and the labels
+  of gene ancestors aren't shown.
+- A species ancestor's label that has only digits, dots and slashes is taken for a support value, and
+  isn't shown. The table calls an ancestor with no name "ancestor of A and B".
+- Both copies from a duplication get new colors, unless it's in a living species. There are ten
+  colors, so a large family repeats them.
+- A branch that no line enters is thin and pale.
+- If `-o` names an input, the command exits with 2. A run that fails leaves an earlier output alone.

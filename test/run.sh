@@ -1,6 +1,7 @@
 #!/bin/sh
 # Runs the built program, $PROGRAM, on real files, links and pipes. It starts in an empty folder.
 set -eu
+examples=$(dirname "$0")/../examples
 
 echo '((Human,Mouse)Mammals,Hen)Amniotes;' > species
 echo '((h1,c1),m1);' > genes
@@ -21,3 +22,7 @@ code=0
 test "$code" = 2
 grep -q 'is one of the inputs' error
 test "$(cat genes)" = '((h1,c1),m1);'
+
+# The picture in README.md is what the program draws today.
+"$PROGRAM" "$examples/species.nwk" "$examples/genes.nwk" "$examples/map.tsv" > example.svg
+cmp example.svg "$examples/picture.svg"
