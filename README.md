@@ -21,7 +21,8 @@ lines leaving it.
   in the trees. Lines that begin with `#`, and genes that aren't in the tree, are skipped.
 
 It exits with 1 for a mistake in a file, 2 for a wrong command line or a file that it can't read, and
-3 if it can't write the output. A family of 100,000 genes takes about a second.
+3 if it can't write the output. Time and memory grow with the number of events, and 200,000 of them
+take about a second.
 
 ## Reading the picture
 
