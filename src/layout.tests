@@ -1,4 +1,5 @@
 import ./history { infer }
+import ./order
 import ./samples { Sample, family_of }
 
 fn overlap(a: Rect, b: Rect) -> Bool {
@@ -45,5 +46,18 @@ test "every line runs forward in time, and no two marks touch" (sample: Sample) 
     expect points[..at].all(
       other => (point.x - other.x).abs() > 10 or (point.y - other.y).abs() > 10
     )
+  }
+}
+
+// order.tests shows that this order has the fewest crossings.
+test "a branch's lines end from top to bottom in the chosen order" (sample: Sample) {
+  history = infer(sample.family())
+  points = arrange(history).points
+  var last_height = Map<Size, Int>()
+  for at in order.top_to_bottom(history) {
+    event = history.events[at]
+    if event.kind is :duplication(_) { continue }
+    if last_height.get(event.species) is some(above) { expect above < points[at].y }
+    last_height[event.species] = points[at].y
   }
 }

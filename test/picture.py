@@ -1,5 +1,6 @@
 #!/usr/bin/env python3
 """Draws random families with $PROGRAM, and checks the rules from the SVG's geometry alone."""
+import itertools
 import os
 import random
 import re
@@ -68,6 +69,81 @@ class Branch:
         return min(heights) + 2 < y < max(heights) - 2
 
 
+def bounds(points):
+    xs, ys = zip(*points)
+    return min(xs), min(ys), max(xs), max(ys)
+
+
+def overlap(a, b):
+    return a[0] <= b[2] and b[0] <= a[2] and a[1] <= b[3] and b[1] <= a[3]
+
+
+def side(start, end, point):
+    return (end[0] - start[0]) * (point[1] - start[1]) - (end[1] - start[1]) * (point[0] - start[0])
+
+
+class Line:
+    def __init__(self, points, is_solid):
+        self.start, self.end, self.is_solid = points[0], points[-1], is_solid
+
+        # Lines are meant to meet at a mark, so a little is cut off each end.
+        def toward(a, b):
+            return a[0] + (b[0] - a[0]) / 8, a[1] + (b[1] - a[1]) / 8
+
+        cut = [toward(points[0], points[1]), *points[1:-1], toward(points[-1], points[-2])]
+        self.bounds = bounds(cut)
+        self.pieces = [(piece, bounds(piece)) for piece in zip(cut, cut[1:])]
+
+    def meets(self, other):
+        """Says whether the lines cross, touch or run on top of each other."""
+        return overlap(self.bounds, other.bounds) and any(
+            overlap(a_bounds, b_bounds)
+            and side(*a, b[0]) * side(*a, b[1]) <= 0 and side(*b, a[0]) * side(*b, a[1]) <= 0
+            for a, a_bounds in self.pieces for b, b_bounds in other.pieces)
+
+
+def check_crossings(lines, marks, branch_at, children, genes_below):
+    drawn = 0
+    for a, b in itertools.combinations(lines, 2):
+        if a.meets(b):
+            assert branch_at[a.end] != branch_at[b.end], "lines meet in " + branch_at[a.end].name
+            assert marks[a.start] == marks[b.start] == "speciation", "lines meet away from a fork"
+            assert branch_at[a.start] == branch_at[b.start], "lines from two forks meet"
+            drawn += a.is_solid and b.is_solid
+
+    def crossings_with(swapped):
+        """Counts the solid lines that would cross if these duplications were turned over."""
+        count, gone_down = 0, Counter()
+        pending = [point for point, mark in marks.items() if mark == "origin"]
+        while pending:
+            point = pending.pop()
+            copies = sorted(children[point], key=lambda copy: copy[1], reverse=point in swapped)
+            if marks[point] == "speciation":
+                goes_up, goes_down = (marks[copy] != "loss" for copy in copies)
+                count += goes_up * gone_down[branch_at[point]]
+                gone_down[branch_at[point]] += goes_down
+            pending += reversed(copies)
+        return count
+
+    assert drawn == crossings_with([])
+    duplications = [point for point, mark in marks.items() if mark == "duplication"]
+    for point in duplications:
+        turned = crossings_with([point])
+        assert drawn <= turned, "turning a duplication over would save a crossing"
+        if drawn == turned:
+            upper, lower = sorted(children[point], key=lambda copy: copy[1])
+            assert genes_below(upper) < genes_below(lower), "a tie isn't in the written order"
+
+    # With few enough duplications, every combination is tried too.
+    if len(duplications) <= 9:
+        for count in range(2, len(duplications) + 1):
+            assert drawn <= min(map(crossings_with, itertools.combinations(duplications, count)))
+
+
+def tips(tree):
+    return [tree] if isinstance(tree, str) else [tip for child in tree for tip in tips(child)]
+
+
 def check(svg, gene_tree, homes):
     layers = {group.get("id"): group for group in ElementTree.fromstring(svg).iter()}
     branches = [Branch(path) for path in layers["branches"]]
@@ -76,7 +152,7 @@ def check(svg, gene_tree, homes):
 
     # Each line joins two marks, and stays inside the branch where it ends.
     tallies = {branch: Counter() for branch in branches}
-    branch_at, children = {}, {point: [] for point in marks}
+    lines, branch_at, children = [], {}, {point: [] for point in marks}
     for path in layers["lines"]:
         points = points_along(path.get("d"), 6)
         start, end = points[0], points[-1]
@@ -85,6 +161,7 @@ def check(svg, gene_tree, homes):
         assert any(other.holds(start) for other in branches)
         assert (marks[end] == "loss") == ("stroke-dasharray" in path.attrib)
         assert end not in branch_at, "two lines end at one mark"
+        lines.append(Line(points, is_solid=marks[end] != "loss"))
         branch_at[end] = branch
         children[start].append(end)
         tallies[branch][marks[end]] += 1
@@ -115,6 +192,10 @@ def check(svg, gene_tree, homes):
 
     [origin] = [point for point, mark in marks.items() if mark == "origin"]
     assert sorted_tree(survivors(origin)) == sorted_tree(gene_tree)
+
+    written = tips(gene_tree)
+    check_crossings(lines, marks, branch_at, children,
+                    genes_below=lambda point: sorted(map(written.index, tips(survivors(point)))))
 
 
 for seed in range(150):
