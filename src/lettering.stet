@@ -12,13 +12,21 @@ pub fn width(text: Str, font_size: Size) -> Size {
   (hundredths * font_size).ceil_div(100)
 }
 
-// In hundredths of the font's size.
+// In hundredths of the font's size. None is less than Arial's, whether plain or bold and italic.
 fn letter_width(letter: Char) -> Int {
   match letter {
     ' ' | '.' | ',' | ':' | '|' | 'i' | 'j' | 'l' | 'I' | 'f' | 't' => 36
-    'm' | 'w' | 'M' | 'W' | '@' | '%' => 100
-    'A'..='Z' => 78
+    'm' | 'w' | 'M' | 'W' | '%' => 100
+    '@' => 102
+    'A'..='Z' | '&' => 78
     '!'..='~' => 62
-    else => 78 * unicode.char_width(letter)
+    'æ' | 'ǽ' | 'œ' | 'ω' | 'ώ' | 'т' | 'ф' | 'ш' | 'щ' | 'ы' | 'ю' | 'љ' | 'њ' => 100
+
+    // Capitals and signs such as Щ and № can be wider than the font's size.
+    else => if unicode.char_width(letter) == 1 and not unicode.is_lower(letter) {
+      115
+    } else {
+      78 * unicode.char_width(letter)
+    }
   }
 }

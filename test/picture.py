@@ -1,81 +1,15 @@
 #!/usr/bin/env python3
 """Draws random families with $PROGRAM, and checks the rules from the SVG's geometry alone."""
 import itertools
-import os
 import random
-import re
-import subprocess
 from collections import Counter
-from xml.etree import ElementTree
 
-
-def random_tree(tips):
-    if len(tips) == 1:
-        return tips[0]
-    split = random.randrange(1, len(tips))
-    return (random_tree(tips[:split]), random_tree(tips[split:]))
-
-
-def newick(tree):
-    return tree if isinstance(tree, str) else "(%s,%s)" % tuple(map(newick, tree))
+from drawing import (Branch, bounds, draw, layers_of, newick, numbers, overlap, points_along,
+                     random_tree)
 
 
 def sorted_tree(tree):
     return tree if isinstance(tree, str) else tuple(sorted(map(sorted_tree, tree), key=str))
-
-
-def numbers(text):
-    return [int(number) for number in re.findall(r"-?\d+", text)]
-
-
-def points_along(path, steps):
-    """Returns points along an SVG path, with `steps` of them for each curve or straight piece."""
-    points = []
-    for command, text in re.findall(r"([A-Z])([^A-Z]*)", path):
-        values = numbers(text)
-        if command == "M":
-            points.append(tuple(values))
-        elif command != "Z":
-            start = points[-1]
-            if command == "C":
-                controls = [start, values[0:2], values[2:4], values[4:6]]
-            else:
-                end = {"H": (values[0], start[1]), "V": (start[0], values[0])}[command]
-                controls = [start, start, end, end]
-            for step in range(1, steps + 1):
-                t = step / steps
-                weights = [(1 - t) ** 3, 3 * t * (1 - t) ** 2, 3 * t * t * (1 - t), t ** 3]
-                points.append(tuple(
-                    round(sum(w * control[axis] for w, control in zip(weights, controls)), 6)
-                    for axis in (0, 1)))
-    return points
-
-
-class Branch:
-    def __init__(self, path):
-        self.name, counts = path[0].text.split(": ")
-        self.counts = numbers(counts)
-        self.outline = points_along(path.get("d"), 24)
-        self.left = min(x for x, _ in self.outline)
-        self.right = max(x for x, _ in self.outline)
-
-    def holds(self, point):
-        x, y = point
-        if not self.left < x <= self.right:
-            return False
-        edges = zip(self.outline, self.outline[1:] + self.outline[:1])
-        heights = [ay + (by - ay) * (x - ax) / (bx - ax)
-                   for (ax, ay), (bx, by) in edges if min(ax, bx) < x <= max(ax, bx)]
-        return min(heights) + 2 < y < max(heights) - 2
-
-
-def bounds(points):
-    xs, ys = zip(*points)
-    return min(xs), min(ys), max(xs), max(ys)
-
-
-def overlap(a, b):
-    return a[0] <= b[2] and b[0] <= a[2] and a[1] <= b[3] and b[1] <= a[3]
 
 
 def side(start, end, point):
@@ -145,7 +79,7 @@ def tips(tree):
 
 
 def check(svg, gene_tree, homes):
-    layers = {group.get("id"): group for group in ElementTree.fromstring(svg).iter()}
+    layers = layers_of(svg)
     branches = [Branch(path) for path in layers["branches"]]
     marks = {tuple(numbers(mark.get("transform"))): mark.get("class") for mark in layers["events"]}
     assert len(marks) == len(layers["events"]), "two marks are in one place"
@@ -204,12 +138,4 @@ for seed in range(150):
     species = ["S%d" % number for number in range(random.randint(1, 12))]
     homes = {"g%d" % number: random.choice(species) for number in range(random.randint(1, 25))}
     gene_tree = random_tree(list(homes))
-    inputs = {
-        "species": newick(random_tree(species)),
-        "genes": newick(gene_tree),
-        "map": "".join("%s %s\n" % pair for pair in homes.items()),
-    }
-    for name, text in inputs.items():
-        with open(name, "w") as file:
-            file.write(text)
-    check(subprocess.check_output([os.environ["PROGRAM"], *inputs]), gene_tree, homes)
+    check(draw(newick(random_tree(species)), newick(gene_tree), homes), gene_tree, homes)
