@@ -2,7 +2,8 @@
 // tree leaves out. Each event is the end of one gene line, which lies in one species branch.
 import ./family { Family }
 import ./reconcile {
-  Placement, duplications, is_in_range, is_possible, is_possible_at, losses, losses_up_to,
+  Placement, duplications, is_in_range, is_lowest_cover, is_possible, is_possible_at, losses,
+  losses_up_to,
 }
 import ./tree { Fork, Tree, descends }
 
@@ -17,6 +18,8 @@ pub data Event { species: Size, kind: Kind }
 // line.
 pub type History { pub readonly family: Family, pub readonly events: List<Event> }
   claim @events.size > 0 and are_linked(@family, @events)
+  // Following the lines from the first one gives back the gene tree.
+  claim traces(@family, @events, @events.size - 1, @family.genes.root())
   // Each gene is sampled once.
   claim every gene in 0..@family.genes.size() {
     if @family.genes.is_tip(gene) { sample_count(@events, gene) == 1 }
@@ -48,6 +51,24 @@ pub spec fn is_linked(family: Family, events: [Event], at: Size) -> Bool {
 
 pub spec fn are_linked(family: Family, events: [Event]) -> Bool {
   every at in 0..events.size { is_linked(family, events, at) }
+}
+
+// Whether the lines below the event `at`, less the lost ones, are the gene tree below `gene`. Two
+// surviving lines part only at a gene ancestor, which is as low in the species tree as it can be.
+pub spec fn traces(family: Family, events: [Event], at: Size, gene: Size) -> Bool {
+  decreases at
+
+  if at >= events.size or gene >= family.genes.size() { return false }
+  if events[at].kind is :sample(sampled) { return sampled == gene }
+  Fork { upper, lower } = events[at].copies() else return false
+  if upper >= at or lower >= at { return false }
+  if events[upper].kind is :loss { return traces(family, events, lower, gene) }
+  if events[lower].kind is :loss { return traces(family, events, upper, gene) }
+
+  Fork { upper: a, lower: b } = family.genes.nodes[gene].fork else return false
+  is_lowest_cover(family, events[at].species, gene)
+    and ((traces(family, events, upper, a) and traces(family, events, lower, b))
+      or (traces(family, events, upper, b) and traces(family, events, lower, a)))
 }
 
 pub spec fn one_if(condition: Bool) -> Int {
@@ -104,6 +125,10 @@ pub fn infer(family: Family) -> History {
 
 fn spell_out(family: Family, placements: [Placement]) -> History {
   proved require is_possible(family, placements)
+  proved require every gene, placement in placements {
+    is_lowest_cover(family, placement.species, gene)
+  }
+
   claim result.family == family
   claim result.duplication_count() == duplications(placements)
   claim result.loss_count() == losses(family, placements)
@@ -115,6 +140,7 @@ fn spell_out(family: Family, placements: [Placement]) -> History {
       event_of[done] < events.size and events[event_of[done]].species == placements[done].species
     }
 
+    invariant every done in 0..gene { traces(family, events, event_of[done], done) }
     invariant gene == 0 or event_of[gene - 1] == events.size - 1
     invariant duplications_in(events) == duplications(placements[..gene])
     invariant losses_in(events) == losses_up_to(family, placements, gene)
@@ -158,6 +184,7 @@ fn add_sample(edit events: List<Event>, family: Family, species: Size, gene: Siz
     and family.homes[gene] == species
   claim events == old events + [Event { species, kind: :sample(gene) }]
     and are_linked(family, events)
+  claim traces(family, events, events.size - 1, gene)
 
   events.push(Event { species, kind: :sample(gene) })
 }
@@ -176,6 +203,15 @@ fn add_ancestor(edit events: List<Event>, family: Family, placement: Placement, 
   spec from_b = old events[b].species
   claim extends(family, old events, events) and events.size > old events.size
   claim events[events.size - 1].species == placement.species
+  claim every gene, node in family.genes.nodes {
+    if node.fork is some(children)
+        and traces(family, old events, a, children.upper)
+        and traces(family, old events, b, children.lower)
+        and is_lowest_cover(family, placement.species, gene) {
+      traces(family, events, events.size - 1, gene)
+    }
+  }
+
   claim duplications_in(events) == duplications_in(old events) + one_if(placement.is_duplication)
   claim losses_in(events)
     == losses_in(old events) + reconcile.losses_between(family.species, placement, from_a, from_b)

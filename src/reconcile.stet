@@ -82,16 +82,22 @@ spec fn covers_descendants(family: Family, species: Size, gene: Size) -> Bool {
   }
 }
 
+// The species nodes that cover a gene's descendants are just `species` and those above that.
+pub spec fn is_lowest_cover(family: Family, species: Size, gene: Size) -> Bool {
+  opaque
+
+  require gene < family.genes.size()
+
+  every other in 0..family.species.size() {
+    covers_descendants(family, other, gene) == family.species.covers(other, species)
+  }
+}
+
 // Returns a placement for each node of the gene tree.
 pub fn place(family: Family) -> List<Placement> {
   claim is_possible(family, result)
-
-  // The species nodes that cover a gene's descendants are just its placement and those above that.
   claim every gene in 0..family.genes.size() {
-    every species in 0..family.species.size() {
-      covers_descendants(family, species, gene)
-        == family.species.covers(species, result[gene].species)
-    }
+    is_lowest_cover(family, result[gene].species, gene)
   } by {
     covers_all(family, result)
   }

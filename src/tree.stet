@@ -44,10 +44,18 @@ pub fn Tree.size(self) -> Size { @nodes.size }
 
 pub fn Tree.root(self) -> Size { @nodes.size - 1 }
 
-pub fn Tree.is_tip(self, node: Size) -> Bool { @nodes[node].fork is none }
+pub fn Tree.is_tip(self, node: Size) -> Bool {
+  require node < @size()
+  claim never panics
+
+  @nodes[node].fork is none
+}
 
 // Returns whether `node` is `ancestor` or one of its descendants.
 pub fn Tree.covers(self, ancestor: Size, node: Size) -> Bool {
+  require ancestor < @size()
+  claim never panics
+
   @nodes[ancestor].first <= node <= ancestor
 }
 

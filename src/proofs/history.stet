@@ -7,6 +7,16 @@ spec fn duplications_in(events: [Event]) -> Int {
 
 spec fn losses_in(events: [Event]) -> Int { events.count(event => event.kind is :loss) }
 
+// Adding events changes nothing below an earlier one.
+proof fn still_traces(family: Family, before: [Event], after: [Event], at: Size, gene: Size) {
+  about before.is_prefix_of(after), traces(family, before, at, gene)
+
+  require before.is_prefix_of(after)
+  decreases at
+
+  claim if traces(family, before, at, gene) { traces(family, after, at, gene) }
+}
+
 // `after` adds only ancestors and losses to `before`.
 spec fn extends(family: Family, before: [Event], after: [Event]) -> Bool {
   before.is_prefix_of(after)
@@ -31,6 +41,9 @@ spec fn has_climbed(
   from < tree.size()
     and to < tree.size()
     and extends(family, before, after)
+    and every gene in 0..family.genes.size() {
+      if traces(family, before, start, gene) { traces(family, after, line, gene) }
+    }
     and duplications_in(after) == duplications_in(before)
     and losses_in(after) == losses_in(before) + tree.nodes[from].depth - tree.nodes[to].depth
     and every species in 0..tree.size() {
