@@ -2,8 +2,7 @@
 // tree leaves out. Each event is the end of one gene line, which lies in one species branch.
 import ./family { Family }
 import ./reconcile {
-  Placement, duplications, is_in_range, is_lowest_cover, is_possible, is_possible_at, losses,
-  losses_up_to,
+  Placement, duplications, is_lowest_cover, is_possible, is_possible_at, losses, losses_up_to,
 }
 import ./tree { Fork, Tree, descends }
 
@@ -20,6 +19,8 @@ pub type History { pub readonly family: Family, pub readonly events: List<Event>
   claim @events.size > 0 and are_linked(@family, @events)
   // Following the lines from the first one gives back the gene tree.
   claim traces(@family, @events, @events.size - 1, @family.genes.root())
+  // No event is adrift, or shared. Each but the last ends a line from exactly one other.
+  claim every at in 0..@events.size - 1 { lines_into(@events, at) == 1 }
   // Each gene is sampled once.
   claim every gene in 0..@family.genes.size() {
     if @family.genes.is_tip(gene) { sample_count(@events, gene) == 1 }
@@ -79,6 +80,14 @@ spec fn sample_count(events: [Event], gene: Int) -> Int {
   events.count(event => event.kind is :sample(sampled) and sampled == gene)
 }
 
+spec fn lines_into(events: [Event], at: Int) -> Int {
+  events.sum(event => match event.kind {
+    :duplication(copies) | :speciation(copies) =>
+      one_if(copies.upper == at) + one_if(copies.lower == at)
+    :sample(_) | :loss => 0
+  })
+}
+
 // The lines that end in a branch, less those that begin there at a duplication or a fork.
 pub spec fn surplus(tree: Tree, events: [Event], species: Size) -> Int {
   require species < tree.size()
@@ -133,6 +142,7 @@ fn spell_out(family: Family, placements: [Placement]) -> History {
   claim result.duplication_count() == duplications(placements)
   claim result.loss_count() == losses(family, placements)
 
+  spec branch_of = placements.map(placement => placement.species)
   var events = List<Event>(), event_of = List<Size>()
   for gene, placement in placements {
     invariant event_of.size == gene and are_linked(family, events)
@@ -141,6 +151,10 @@ fn spell_out(family: Family, placements: [Placement]) -> History {
     }
 
     invariant every done in 0..gene { traces(family, events, event_of[done], done) }
+    invariant every at: Size {
+      loose_ends(events, at) == unjoined(family, event_of, gene, at)
+    }
+
     invariant gene == 0 or event_of[gene - 1] == events.size - 1
     invariant duplications_in(events) == duplications(placements[..gene])
     invariant losses_in(events) == losses_up_to(family, placements, gene)
@@ -149,7 +163,7 @@ fn spell_out(family: Family, placements: [Placement]) -> History {
     }
 
     invariant every species in 0..family.species.size() {
-      surplus(family.species, events, species) == unjoined(family, placements, gene, species)
+      surplus(family.species, events, species) == unjoined(family, branch_of, gene, species)
     }
 
     prove is_possible_at(family, placements, gene)
@@ -165,14 +179,24 @@ fn spell_out(family: Family, placements: [Placement]) -> History {
       add_sample(edit events, family, placement.species, gene)
     }
 
+    spec earlier = event_of
     event_of.push(events.size - 1)
+    prove every at: Size {
+      unjoined(family, event_of, gene, at) == unjoined(family, earlier, gene, at)
+    } by {
+      ignores_later(family, earlier, event_of, gene, at)
+    }
+  }
+
+  prove every at in 0..events.size - 1 { loose_ends(events, at) == 0 } by {
+    leaves_one_line(family, event_of, family.genes.root(), at)
   }
 
   prove every species in 0..family.species.size() {
-    unjoined(family, placements, placements.size, species)
+    unjoined(family, branch_of, placements.size, species)
       == one_if(species == placements[placements.size - 1].species)
   } by {
-    leaves_one_line(family, placements, family.genes.root(), species)
+    leaves_one_line(family, branch_of, family.genes.root(), species)
   }
 
   History { family, events }
@@ -212,6 +236,14 @@ fn add_ancestor(edit events: List<Event>, family: Family, placement: Placement, 
     }
   }
 
+  claim every at: Size {
+    loose_ends(events, at)
+      == loose_ends(old events, at)
+        + one_if(at == events.size - 1)
+        - one_if(at == a)
+        - one_if(at == b)
+  }
+
   claim duplications_in(events) == duplications_in(old events) + one_if(placement.is_duplication)
   claim losses_in(events)
     == losses_in(old events) + reconcile.losses_between(family.species, placement, from_a, from_b)
@@ -227,12 +259,16 @@ fn add_ancestor(edit events: List<Event>, family: Family, placement: Placement, 
   if placement.is_duplication {
     upper = climb(edit events, family, a, species)
     lower = climb(edit events, family, b, species)
+    prove continues(family, old events, a, events, upper)
+    prove continues(family, old events, b, events, lower)
     events.push(Event { species, kind: :duplication(Fork { upper, lower }) })
   } else {
     sides = family.species.nodes[species].fork else panic("a speciation is at a fork")
     a_is_upper = family.species.covers(sides.upper, events[a].species)
     upper = climb(edit events, family, if a_is_upper { a } else { b }, sides.upper)
     lower = climb(edit events, family, if a_is_upper { b } else { a }, sides.lower)
+    prove continues(family, old events, a, events, if a_is_upper { upper } else { lower })
+    prove continues(family, old events, b, events, if a_is_upper { lower } else { upper })
     events.push(Event { species, kind: :speciation(Fork { upper, lower }) })
   }
 }

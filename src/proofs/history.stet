@@ -7,6 +7,11 @@ spec fn duplications_in(events: [Event]) -> Int {
 
 spec fn losses_in(events: [Event]) -> Int { events.count(event => event.kind is :loss) }
 
+// This is 1 if there's an event `at` and no line leads to it yet.
+spec fn loose_ends(events: [Event], at: Size) -> Int {
+  one_if(at < events.size) - lines_into(events, at)
+}
+
 // Adding events changes nothing below an earlier one.
 proof fn still_traces(family: Family, before: [Event], after: [Event], at: Size, gene: Size) {
   about before.is_prefix_of(after), traces(family, before, at, gene)
@@ -26,6 +31,19 @@ spec fn extends(family: Family, before: [Event], after: [Event]) -> Bool {
     }
 }
 
+// The same genes are below the event `line` as were below the event `start`.
+spec fn continues(
+  family: Family,
+  before: [Event],
+  start: Size,
+  after: [Event],
+  line: Size,
+) -> Bool {
+  every gene in 0..family.genes.size() {
+    if traces(family, before, start, gene) { traces(family, after, line, gene) }
+  }
+}
+
 // The line that began with the event `start` now begins higher up, with the event `line`.
 spec fn has_climbed(
   family: Family,
@@ -41,8 +59,9 @@ spec fn has_climbed(
   from < tree.size()
     and to < tree.size()
     and extends(family, before, after)
-    and every gene in 0..family.genes.size() {
-      if traces(family, before, start, gene) { traces(family, after, line, gene) }
+    and continues(family, before, start, after, line)
+    and every at: Size {
+      loose_ends(after, at) == loose_ends(before, at) + one_if(at == line) - one_if(at == start)
     }
     and duplications_in(after) == duplications_in(before)
     and losses_in(after) == losses_in(before) + tree.nodes[from].depth - tree.nodes[to].depth
@@ -52,29 +71,31 @@ spec fn has_climbed(
     }
 }
 
-// How many of the first `count` gene nodes are in `species`, and don't yet have their parent.
-spec fn unjoined(family: Family, placements: [Placement], count: Int, species: Size) -> Int {
-  require is_in_range(family, placements) and 0 <= count <= placements.size
+// Each gene node has a spot, which is its branch or its event. This is how many of the first
+// `count` are at `spot`, and don't yet have their parent.
+spec fn unjoined(family: Family, spots: [Size], count: Int, spot: Size) -> Int {
+  require 0 <= count <= spots.size <= family.genes.size()
 
   if count == 0 { return 0 }
-  total = unjoined(family, placements, count - 1, species)
-    + one_if(placements[count - 1].species == species)
+  total = unjoined(family, spots, count - 1, spot) + one_if(spots[count - 1] == spot)
   children = family.genes.nodes[count - 1].fork else return total
-  total
-    - one_if(placements[children.upper].species == species)
-    - one_if(placements[children.lower].species == species)
+  total - one_if(spots[children.upper] == spot) - one_if(spots[children.lower] == spot)
+}
+
+proof fn ignores_later(family: Family, spots: [Size], more: [Size], count: Int, spot: Size) {
+  require spots.is_prefix_of(more) and 0 <= count <= spots.size and more.size <= family.genes.size()
+  claim unjoined(family, more, count, spot) == unjoined(family, spots, count, spot)
 }
 
 // Of a whole subtree, only the root is left without a parent.
-proof fn leaves_one_line(family: Family, placements: [Placement], gene: Size, species: Size) {
-  require is_in_range(family, placements) and gene < placements.size
+proof fn leaves_one_line(family: Family, spots: [Size], gene: Size, spot: Size) {
+  require gene < spots.size <= family.genes.size()
   decreases gene
-  claim unjoined(family, placements, gene + 1, species)
-    == unjoined(family, placements, family.genes.nodes[gene].first, species)
-      + one_if(placements[gene].species == species)
+  claim unjoined(family, spots, gene + 1, spot)
+    == unjoined(family, spots, family.genes.nodes[gene].first, spot) + one_if(spots[gene] == spot)
 
   if family.genes.nodes[gene].fork is some(children) {
-    leaves_one_line(family, placements, children.upper, species)
-    leaves_one_line(family, placements, children.lower, species)
+    leaves_one_line(family, spots, children.upper, spot)
+    leaves_one_line(family, spots, children.lower, spot)
   }
 }
