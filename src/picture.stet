@@ -4,12 +4,13 @@
 import markup
 import ./colors
 import ./history { History }
-import ./layout { Layout, Point, Rect }
+import ./layout { Layout }
 import ./ledger { Account }
 import ./legend
 import ./lettering { ancestor_size, gene_size, species_size }
 import ./marks { ink }
 import ./names
+import ./routes
 
 const margin = 28
 const label_gap = 10
@@ -53,22 +54,6 @@ fn widest(texts: [Text], font_size: Size) -> Int {
   texts.map(text => lettering.width(text, font_size)).max() else panic("a tree has a tip")
 }
 
-// A curve that's level at both ends. A fork's lines and edges all have this shape, over the same
-// span of x. So a line that's inside an arm at both ends is inside it all the way.
-fn curve(from: Point, to: Point) -> Text {
-  reach = (to.x - from.x) * 2 / 5
-  "C{from.x + reach} {from.y} {to.x - reach} {to.y} {to.x} {to.y}"
-}
-
-// A branch's box, joined to the arm that leads to it from its parent.
-fn outline(branch: Rect, parent: Rect?) -> Text {
-  Rect { left, right, top, bottom } = branch
-  from = parent else return "M{left} {top}H{right}V{bottom}H{left}Z"
-  upper_edge = curve(Point { x: from.right, y: from.top }, Point { x: left, y: top })
-  lower_edge = curve(Point { x: left, y: bottom }, Point { x: from.right, y: from.bottom })
-  "M{from.right} {from.top}{upper_edge}H{right}V{bottom}H{left}{lower_edge}Z"
-}
-
 fn sum_of(account: Account) -> Text {
   duplications = account.duplications.with_noun("duplication", "duplications")
   losses = account.losses.with_noun("loss", "losses")
@@ -80,10 +65,10 @@ fn draw_branches(history: History, placed: Layout) -> List<Html> {
   tree = history.family.species
   var empty = List<Html>(), occupied = List<Html>()
   for species, account in ledger.accounts(history) {
-    parent = tree.nodes[species].parent.map(parent => placed.branches[parent])
+    outline = routes.outline(history, placed, species)
     color = if account.entering == 0 { "#eeece6" } else { "#e6e2d7" }
     shape: Html = """
-      <path d="{outline(placed.branches[species], parent)}" fill="{color}" stroke="{color}"><title>{names.describe(tree, species)}: {sum_of(account)}</title></path>
+      <path d="{outline.path()}" fill="{color}" stroke="{color}"><title>{names.describe(tree, species)}: {sum_of(account)}</title></path>
 
       """
     if account.entering == 0 { empty.push(shape) } else { occupied.push(shape) }
@@ -92,27 +77,14 @@ fn draw_branches(history: History, placed: Layout) -> List<Html> {
   empty + occupied
 }
 
-// The path from one event to the event `next`, which ends one of its copies.
-fn route(history: History, placed: Layout, event: Size, next: Size) -> Text {
-  (from, to) = (placed.points[event], placed.points[next])
-  if history.events[event].kind is :duplication(_) { return "M{from.x} {from.y}V{to.y}H{to.x}" }
-  entry = Point { x: placed.branches[history.events[next].species].left, y: to.y }
-  "M{from.x} {from.y}{curve(from, entry)}H{to.x}"
-}
-
-fn start_of_family(history: History, placed: Layout) -> Point {
-  Point { x: placed.branches[history.origin()].left + 4, y: placed.points[history.first_event()].y }
-}
-
 // Lost lines go underneath, so that they never hide a line that survives.
 fn draw_lines(history: History, placed: Layout, line_colors: [Text]) -> List<Html> {
-  start = start_of_family(history, placed)
-  first_path = "M{start.x} {start.y}H{placed.points[history.first_event()].x}"
+  first_path = routes.first(history, placed).path()
   var lost = List<Html>(), surviving: List<Html> = [marks.line(first_path, ink)]
   for at, event in history.events {
     copies = event.copies() else continue
     for next in [copies.upper, copies.lower] {
-      path = route(history, placed, at, next)
+      path = routes.between(history, placed, at, next).path()
       if history.events[next].kind is :loss {
         lost.push(marks.lost_line(path, line_colors[next]))
       } else {
@@ -125,7 +97,7 @@ fn draw_lines(history: History, placed: Layout, line_colors: [Text]) -> List<Htm
 }
 
 fn draw_events(history: History, placed: Layout, line_colors: [Text]) -> List<Html> {
-  var drawn: List<Html> = [marks.draw(:origin, start_of_family(history, placed), ink)]
+  var drawn: List<Html> = [marks.draw(:origin, routes.start_of_family(history, placed), ink)]
   for at, event in history.events {
     mark: marks.Mark = match event.kind {
       :sample(_) => :gene
