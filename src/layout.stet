@@ -1,7 +1,7 @@
 // Works out where the branches and the events go, in pixels. Time runs from left to right.
 //
 // A branch is a level box. From its right side, an arm curves to the left side of each child's box.
-import ./history { History, is_linked }
+import ./history { Event, History, is_linked }
 import ./lanes { Room, Slot, lane_height }
 import ./lettering
 import ./names
@@ -41,14 +41,29 @@ pub spec fn is_inside(point: Point, branch: Rect) -> Bool {
     and branch.top + padding <= point.y <= branch.bottom - padding
 }
 
-pub fn arrange(history: History) -> Layout {
-  claim result.branches.size == history.family.species.size()
-  claim result.points.size == history.events.size
+// Each event is inside the branch where it happened, and a speciation is at the very end of it.
+pub spec fn is_placed(event: Event, point: Point, branch: Rect) -> Bool {
+  is_inside(point, branch) and if event.kind is :speciation(_) { point.x == branch.right }
+}
 
-  // Each event is drawn inside the branch where it happened.
-  claim every at, event in history.events {
-    is_inside(result.points[at], result.branches[event.species])
+// Each branch begins after its parent ends.
+pub spec fn run_forward(tree: Tree, branches: [Rect]) -> Bool {
+  branches.size == tree.size() and every species, node in tree.nodes {
+    branches[species].left + column_width <= branches[species].right
+      and if node.parent is some(parent) { branches[parent].right < branches[species].left }
   }
+}
+
+pub spec fn is_layout_of(history: History, placed: Layout) -> Bool {
+  run_forward(history.family.species, placed.branches)
+    and placed.points.size == history.events.size
+    and every at, event in history.events {
+      is_placed(event, placed.points[at], placed.branches[event.species])
+    }
+}
+
+pub fn arrange(history: History) -> Layout {
+  claim is_layout_of(history, result)
 
   tree = history.family.species
   assigned = lanes.assign(history)
@@ -59,7 +74,7 @@ pub fn arrange(history: History) -> Layout {
   for at, event in history.events {
     invariant points.size == at
     invariant every done in 0..at {
-      is_inside(points[done], branches[history.events[done].species])
+      is_placed(history.events[done], points[done], branches[history.events[done].species])
     }
 
     species = event.species
@@ -85,6 +100,11 @@ fn shortest_length(tree: Tree, species: Size, room: Room) -> Size {
 }
 
 fn measure(tree: Tree, rooms: [Room]) -> List<Extent> {
+  claim result.size == tree.size()
+  claim every species, extent in result {
+    if not tree.is_tip(species) { extent.fork_length > 0 }
+  }
+
   var extents = List<Extent>()
   for species, node in tree.nodes {
     reach = (thickness(rooms[species]) + branch_gap) / 2
@@ -120,13 +140,29 @@ spec fn can_hold(branch: Rect, room: Room) -> Bool {
 // The tips line up on the right. A short path shares its spare length among its branches and forks.
 fn place_branches(tree: Tree, rooms: [Room], extents: [Extent]) -> List<Rect> {
   require rooms.size == tree.size()
-  claim result.size == rooms.size
+  proved require extents.size == tree.size()
+  proved require every species, extent in extents {
+    if not tree.is_tip(species) { extent.fork_length > 0 }
+  }
+
+  claim run_forward(tree, result)
   claim every species, branch in result { can_hold(branch, rooms[species]) }
 
   var branches = List.filled(tree.size(), Rect { left: 0, right: 0, top: 0, bottom: 0 })
   var anchors = List.filled(tree.size(), Anchor {})
   anchors[tree.root()].middle = extents[tree.root()].above
   for species in reverse 0..tree.size() {
+    invariant branches.size == tree.size() and anchors.size == tree.size()
+    invariant every done in species..tree.size() {
+      can_hold(branches[done], rooms[done]) and branches[done].left == anchors[done].left
+    }
+
+    invariant every child, node in tree.nodes {
+      if node.parent is some(parent) and parent >= species {
+        branches[parent].right < anchors[child].left
+      }
+    }
+
     Anchor { left, middle, spare } = anchors[species]
     extent = extents[species]
     share = spare / (2 * extent.forks + 1)
@@ -153,6 +189,7 @@ fn place_event(kind: history.Kind, slot: Slot, room: Room, branch: Rect) -> Poin
   proved require can_hold(branch, room)
   proved require slot.offset <= room.lanes * lane_height and slot.column <= room.columns
   claim is_inside(result, branch)
+  claim if kind is :speciation(_) { result.x == branch.right }
 
   x = match kind {
     :sample(_) => branch.right - inset

@@ -4,7 +4,7 @@
 import markup
 import ./colors
 import ./history { History }
-import ./layout { Layout }
+import ./layout { Layout, is_layout_of }
 import ./ledger { Account }
 import ./legend
 import ./lettering { ancestor_size, gene_size, species_size }
@@ -62,6 +62,8 @@ fn sum_of(account: Account) -> Text {
 
 // A branch that no line enters is paler, and goes underneath.
 fn draw_branches(history: History, placed: Layout) -> List<Html> {
+  proved require is_layout_of(history, placed)
+
   tree = history.family.species
   var empty = List<Html>(), occupied = List<Html>()
   for species, account in ledger.accounts(history) {
@@ -79,6 +81,8 @@ fn draw_branches(history: History, placed: Layout) -> List<Html> {
 
 // Lost lines go underneath, so that they never hide a line that survives.
 fn draw_lines(history: History, placed: Layout, line_colors: [Text]) -> List<Html> {
+  proved require is_layout_of(history, placed)
+
   first_path = routes.first(history, placed).path()
   var lost = List<Html>(), surviving: List<Html> = [marks.line(first_path, ink)]
   for at, event in history.events {
