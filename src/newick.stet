@@ -1,5 +1,6 @@
 // Reads a tree in the Newick format, such as `((Human:0.1,Mouse:0.3)Mammals,Chicken);`.
 import scan
+import unicode
 import ./tree { Builder, Tree }
 
 const name_enders = ascii_set("()[]':;, \t\r\n")
@@ -77,7 +78,7 @@ fn read_name(edit input: scan.Scanner) -> Text {
   is_quoted = input.skip_to_token() == '\''
   start = input.offset()
   name = if is_quoted { read_quoted(edit input) } else { read_word(edit input) }
-  if name.bytes.any(byte => byte < ' ') {
+  if name.chars.any(letter => unicode.category(letter) is :control) {
     fail input.error_at(start, "this name has a control character in it")
   }
 

@@ -36,6 +36,12 @@ test "a mistake is reported with its place" {
   expect parse("(a,b)[never closed") fails scan.ParseError { .. }
 }
 
+test "a name can't have any control character in it" {
+  control = each("\u{1}", "\u{1b}", "\u{7f}", "\u{85}", "\u{9f}")
+  expect reread("(a,b{control}c);") == "1:4 this name has a control character in it"
+  expect reread("(a,b)'c{control}';") == "1:6 this name has a control character in it"
+}
+
 test "a node with three children is refused" {
   expect reread("(a,b,c);")
     == "1:5 the root has more than two children, so root the tree or resolve it into pairs"
