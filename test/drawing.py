@@ -27,6 +27,13 @@ def draw(species, genes, homes):
     return ElementTree.fromstring(subprocess.check_output([os.environ["PROGRAM"], *inputs]))
 
 
+def last_table():
+    """Returns what --table says of the family that was drawn last, as each branch's counts."""
+    command = [os.environ["PROGRAM"], "species", "genes", "map", "--table"]
+    rows = [line.split("\t") for line in subprocess.check_output(command, text=True).splitlines()]
+    return {name: list(map(int, counts)) for name, *counts in rows[1:]}
+
+
 def layers_of(svg):
     return {group.get("id"): group for group in svg.iter()}
 
@@ -62,6 +69,7 @@ class Branch:
     def __init__(self, path):
         self.name, counts = path[0].text.split(": ")
         self.counts = numbers(counts)
+        self.color = path.get("fill")
         self.outline = points_along(path.get("d"), 24)
         self.left = min(x for x, _ in self.outline)
         self.right = max(x for x, _ in self.outline)

@@ -4,8 +4,11 @@ import itertools
 import random
 from collections import Counter
 
-from drawing import (Branch, bounds, draw, layers_of, newick, numbers, overlap, points_along,
-                     random_tree)
+from drawing import (Branch, bounds, draw, last_table, layers_of, newick, numbers, overlap,
+                     points_along, random_tree)
+
+LOOKS = {"origin": "triangle", "duplication": "square", "speciation": "ring", "gene": "dot",
+         "loss": "cross"}
 
 
 def sorted_tree(tree):
@@ -74,6 +77,43 @@ def check_crossings(lines, marks, branch_at, children, genes_below):
             assert drawn <= min(map(crossings_with, itertools.combinations(duplications, count)))
 
 
+def look_of(mark):
+    """Says what a reader sees, since a mark's class doesn't show."""
+    [shape] = mark
+    assert mark.get("fill") == mark.get("stroke") and lightness(mark.get("fill")) < 128
+    kind = shape.tag.split("}")[1]
+    if kind == "circle":
+        assert float(shape.get("r")) >= 3
+        return "ring" if shape.get("fill") == "white" else "dot"
+    if kind == "rect":
+        assert int(shape.get("width")) == int(shape.get("height")) == -2 * int(shape.get("x")) >= 6
+        return "square"
+    return {"MLLZ": "triangle", "MLML": "cross"}["".join(filter(str.isalpha, shape.get("d")))]
+
+
+def lightness(color):
+    red, green, blue = bytes.fromhex(color[1:])
+    return 0.299 * red + 0.587 * green + 0.114 * blue
+
+
+def check_looks(layers):
+    # The legend has a mark and then its caption, for each kind of event.
+    keys = list(layers["legend"])
+    for mark in list(layers["events"]) + keys[::2]:
+        assert look_of(mark) == LOOKS[mark.get("class")]
+    drawn = Counter(mark.get("class") for mark in layers["events"])
+    assert sorted(mark.get("class") for mark in keys[::2]) == sorted(LOOKS)
+    for mark, caption in zip(keys[::2], keys[1::2]):
+        kind = mark.get("class")
+        if kind != "origin":
+            assert kind in caption.text and numbers(caption.text) == [drawn[kind]]
+
+    # SVG paints in order, so a layer hides those before it.
+    order = [name for name in layers if name in ("branches", "lines", "events")]
+    assert order == ["branches", "lines", "events"]
+    assert all(lightness(path.get("stroke")) < 128 for path in layers["lines"])
+
+
 def tips(tree):
     return [tree] if isinstance(tree, str) else [tip for child in tree for tip in tips(child)]
 
@@ -83,6 +123,8 @@ def check(svg, gene_tree, homes):
     branches = [Branch(path) for path in layers["branches"]]
     marks = {tuple(numbers(mark.get("transform"))): mark.get("class") for mark in layers["events"]}
     assert len(marks) == len(layers["events"]), "two marks are in one place"
+
+    check_looks(layers)
 
     # Each line joins two marks, and stays inside the branch where it ends.
     tallies = {branch: Counter() for branch in branches}
@@ -106,6 +148,12 @@ def check(svg, gene_tree, homes):
         leaving = tally["speciation"] + tally["gene"]
         assert leaving == tally["entering"] + tally["duplication"] - tally["loss"]
         assert branch.counts == [tally["entering"], tally["duplication"], tally["loss"], leaving]
+    assert last_table() == {branch.name: branch.counts for branch in branches}
+
+    # A branch that no line enters is paler than any that one does.
+    for empty, entered in itertools.product(branches, branches):
+        if not tallies[empty]["entering"] and tallies[entered]["entering"]:
+            assert lightness(empty.color) > lightness(entered.color)
 
     def name_beside(point, layer):
         texts = [text for text in layers[layer] if text.text]
