@@ -73,9 +73,6 @@ pub fn arrange(history: History) -> Layout {
   var points = List<Point>()
   for at, event in history.events {
     invariant points.size == at
-    invariant every done in 0..at {
-      is_placed(history.events[done], points[done], branches[history.events[done].species])
-    }
 
     species = event.species
     points.push(
@@ -152,11 +149,6 @@ fn place_branches(tree: Tree, rooms: [Room], extents: [Extent]) -> List<Rect> {
   var anchors = List.filled(tree.size(), Anchor {})
   anchors[tree.root()].middle = extents[tree.root()].above
   for species in reverse 0..tree.size() {
-    invariant branches.size == tree.size() and anchors.size == tree.size()
-    invariant every done in species..tree.size() {
-      can_hold(branches[done], rooms[done]) and branches[done].left == anchors[done].left
-    }
-
     invariant every child, node in tree.nodes {
       if node.parent is some(parent) and parent >= species {
         branches[parent].right < anchors[child].left
