@@ -125,6 +125,7 @@ def check(svg, gene_tree, homes):
     assert len(marks) == len(layers["events"]), "two marks are in one place"
 
     check_looks(layers)
+    colors = {point: mark.get("fill") for point, mark in zip(marks, layers["events"])}
 
     # Each line joins two marks, and stays inside the branch where it ends.
     tallies = {branch: Counter() for branch in branches}
@@ -136,6 +137,7 @@ def check(svg, gene_tree, homes):
         assert all(map(branch.holds, points[1:])), "a line leaves " + branch.name
         assert any(other.holds(start) for other in branches)
         assert (marks[end] == "loss") == ("stroke-dasharray" in path.attrib)
+        assert colors[end] == path.get("stroke")
         assert end not in branch_at, "two lines end at one mark"
         lines.append(Line(points, is_solid=marks[end] != "loss"))
         branch_at[end] = branch
@@ -156,19 +158,22 @@ def check(svg, gene_tree, homes):
             assert lightness(empty.color) > lightness(entered.color)
 
     def name_beside(point, layer):
-        texts = [text for text in layers[layer] if text.text]
-        return min(texts, key=lambda text: abs(int(text.get("y")) - 4 - point[1])).text
+        """Finds the one name that's level with a point. Its middle is 4 above its baseline."""
+        [name] = [text for text in layers[layer] if text.text and int(text.get("x")) > point[0]
+                  and abs(int(text.get("y")) - 4 - point[1]) <= 2]
+        return name
 
     # Following the solid lines gives back the gene tree, with each gene in its own species.
     def survivors(point):
         expected = {"origin": 1, "speciation": 2, "duplication": 2, "gene": 0, "loss": 0}
         assert len(children[point]) == expected[marks[point]]
         if marks[point] == "gene":
-            gene, branch = name_beside(point, "gene-names"), branch_at[point]
+            name, branch = name_beside(point, "gene-names"), branch_at[point]
+            assert name.get("fill") == colors[point]
             tip_end = [y for x, y in branch.outline if x == branch.right]
             middle = (branch.right, (min(tip_end) + max(tip_end)) / 2)
-            assert homes[gene] == branch.name == name_beside(middle, "species-names")
-            return gene
+            assert homes[name.text] == branch.name == name_beside(middle, "species-names").text
+            return name.text
         found = tuple(filter(None, map(survivors, children[point])))
         return found[0] if len(found) == 1 else found
 
