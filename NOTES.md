@@ -15,6 +15,9 @@
 5. The lines leaving a branch equal those entering, plus duplications, minus losses.
 6. Every event is marked in the picture, in the branch where it happened.
 7. Input that's wrong is refused with the reason, and my input files are never overwritten.
+8. Following the solid lines gives back my gene tree.
+9. Lines never cross within a branch, and no other order of the copies has fewer solid lines cross.
+10. Every name that's shown fits in the picture, clear of the branches and the other names.
 
 ## Other rules that a user would notice
 - Species are drawn in the order in which they're written. Only gene lines are reordered, and a tie
@@ -24,6 +27,7 @@
 - A name can't have a control character in it. One with spaces needs quotes in Newick, and a gene
   that has one needs a tab after it in the map.
 - A map may repeat a line, but may not give a gene in the tree two species.
+- Room for a name is worked out for Helvetica or Arial, which the picture asks the viewer to use.
 - Underscores in a species' name are shown as spaces. Gene names are shown as written, and the labels
   of gene ancestors aren't shown.
 - A species ancestor's label that has only digits, dots and slashes is taken for a support value, and

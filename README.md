@@ -40,19 +40,32 @@ These hold for every pair of trees, in a model with duplications and losses but 
 
 - Each gene ancestor is placed at the lowest species ancestor that covers its descendants.
 - No other way of placing the gene ancestors needs fewer duplications, or fewer losses.
+- The history's events form one tree. Without its lost lines that is the gene tree that was given,
+  though the two children of an ancestor may change places.
 - The history has each sampled gene once, in its own species. A duplication's lines stay in its
   branch, and a speciation's go into the two branches below it.
 - The lines leaving each branch equal those entering, plus duplications, minus losses. The family's
   first copy counts as entering the branch where it begins.
 - The position worked out for each event is inside the branch where it happened.
+- The route worked out for each line joins its two events, and stays inside its branch's outline all
+  the way, through a fork's curve too. Each branch's outline joins its parent's.
+
+The proofs begin after the files are read, and stop at the counts and coordinates, before those are
+written as text. They say what's true of a run that finishes, and not that every run does.
 
 That a tree is well formed, and that each gene has a living species, is checked on every run.
 
 ## What's only tested
 
 - Reading the files, refusing wrong ones, and never overwriting one.
-- That the history's surviving lines form the gene tree that was given.
-- That no other order of the copies has fewer crossings, by trying them all on small families.
-- That branches don't overlap.
-- Writing the table and the SVG. test/picture.py reads random pictures back, and checks that every
-  line stays inside its branch, every event is marked, and each gene ends by its species' name.
+- That branches don't overlap, and nor do marks.
+- Writing the SVG and the table. test/picture.py reads random pictures back, and checks that:
+  - every line stays inside its branch, and the solid ones form the gene tree;
+  - every event has the right mark, and each gene ends level with its name, in its own species;
+  - no two lines meet within a branch, apart from at a mark that they share;
+  - turning over any one duplication saves no crossing, and in small families nor does turning over
+    several;
+  - the table, the legend and each branch's counts agree with what's drawn.
+- That every name is inside the picture, and clear of the branches and the other names.
+  test/names.py measures them by Arial's widths, for Latin, Greek and Cyrillic letters. Other scripts
+  and other fonts aren't tested, and a wider font may not fit.
