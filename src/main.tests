@@ -98,3 +98,21 @@ test "a reader that goes away ends the tool with 141" with scenarios {
     expect process.wait_for_exit(1m) == 141
   })
 }
+
+test "species that differ only by a space at one end aren't mixed up" with scenarios {
+  with_tool(() => {
+    write_file("species", "((Human,'Human '),Hen);")
+    write_file("map", "h1\tHuman\nm1\tHuman \nc1\tHen\n")
+    expect run_command("species genes map --table")
+      == refusal(1, "species: line 1, column 9: two tips are named 'Human'")
+  })
+}
+
+test "the map can list a gene that begins with # or has a space at one end" with scenarios {
+  with_tool(() => {
+    gene = each("#1", " h1", "h1 ")
+    write_file("genes", "(('{gene}',c1),m1);")
+    write_file("map", "#gene\tspecies\n{gene}\tHuman\nm1\tMouse\nc1\tHen\n")
+    expect run_command("species genes map --table") == CommandResult { stdout: table_text }
+  })
+}
