@@ -1,3 +1,4 @@
+import scan
 import ./newick
 
 // Returns the species of each gene, or why the map was refused.
@@ -24,4 +25,46 @@ test "a wrong map is refused" {
   expect homes_from("a Cat\na Mouse") == "line 2: 'a' already has another species"
   expect homes_from("a Cat\nc 1\tCat") == "no species is given for 'b'"
   expect homes_from("") == "no species is given for 'a'"
+}
+
+// Letters that mean something in a tree or a map, and a plain one.
+table Letter     | text: Str {
+  plain          | "a"
+  space          | " "
+  no_break_space | "\u{a0}"
+  hash           | "#"
+  underscore     | "_"
+  quote          | "'"
+  comma          | ","
+  bracket        | "["
+}
+
+type Name = List<Letter> where it.size <= 3
+
+fn spelled(name: Name) -> Text { name.map(letter => letter.text).join("") }
+
+fn pair_of(names: [Text]) -> Text {
+  "({names.map(name => "'{name.replace("'", "''")}'").join(",")});"
+}
+
+fn can_be_told_apart(names: [Text]) -> Bool {
+  not names.any(name => name.is_blank()) and names[0].trim() != names[1].trim()
+}
+
+test "whatever their names, genes get the species that the map gives" (
+  gene_names: [Name; 2],
+  species_names: [Name; 2],
+) {
+  genes = gene_names.map(name => spelled(name))
+  species = species_names.map(name => spelled(name))
+  for names in [genes, species] {
+    if not can_be_told_apart(names) {
+      expect newick.parse(pair_of(names)) fails scan.ParseError { .. }
+      return
+    }
+  }
+
+  map = "{genes[0]}\t{species[1]}\n{genes[1]}\t{species[0]}\n"
+  family = Family(newick.parse(pair_of(species)), newick.parse(pair_of(genes)), map)
+  expect family.homes == [1, 0, none]
 }
