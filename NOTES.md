@@ -25,7 +25,8 @@
 - Parentheses around a single child are dropped, with their label. The final semicolon is optional,
   and a second tree in a file is refused.
 - A name can't have a control character in it. One with spaces needs quotes in Newick, and a gene
-  that has one needs a tab after it in the map.
+  that has one needs a tab after it in the map. Spaces at the ends of a name are dropped, even in
+  quotes.
 - A map may repeat a line, but may not give a gene in the tree two species.
 - Room for a name is worked out for Helvetica or Arial, which the picture asks the viewer to use.
 - Underscores in a species' name are shown as spaces. Gene names are shown as written, and the labels

@@ -28,15 +28,19 @@ pub fn MapError.message(self) -> Text {
 }
 
 // Each line of `map` has a gene's name and then its species'. Genes that aren't in the tree are
-// skipped, so that one map can serve many families.
+// skipped, so that one map can serve many families. That skips a # comment too, and still lets a
+// gene's name begin with #.
 pub fn Family.new(take species: Tree, take genes: Tree, map: Str) -> Family {
   species_tips = tips_by_name(species)
   gene_tips = tips_by_name(genes)
   var homes = List<Size?>.filled(genes.size(), none)
   for index, text in map.lines() {
     line = index + 1
-    if text.is_blank() or text.trim().starts_with("#") { continue }
-    (gene_name, species_name) = split_pair(text.trim()) else fail MapError.not_a_pair(line)
+    (gene_name, species_name) = split_pair(text.trim()) else {
+      if text.is_blank() or text.trim().starts_with("#") { continue }
+      fail MapError.not_a_pair(line)
+    }
+
     gene = gene_tips.get(gene_name) else continue
     home = species_tips.get(species_name) else fail MapError.unknown_species(line, species_name)
     if homes[gene] is some(earlier) and earlier != home {

@@ -14,8 +14,9 @@ test "a map may use tabs or spaces, in any order" {
 }
 
 test "comments, blank lines, repeats and other genes are skipped" {
-  expect homes_from("#map\n\ngene species\na Cat\na Cat\nb Cat\nab Mouse\nc 1\tCat\n")
-    == "Cat,Cat,Cat"
+  expect homes_from(
+    "#map\n# of genes\n#a Mouse\n\ngene species\na Cat\na Cat\nb Cat\nab Mouse\nc 1\tCat\n"
+  ) == "Cat,Cat,Cat"
 }
 
 test "a wrong map is refused" {

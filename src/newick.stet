@@ -73,7 +73,8 @@ fn read_label(edit input: scan.Scanner) -> Text {
   name
 }
 
-// A tab or a line break in a name would break the map and the table.
+// A tab or a line break in a name would break the map and the table. Spaces at its ends are
+// dropped, as they are in the map.
 fn read_name(edit input: scan.Scanner) -> Text {
   is_quoted = input.skip_to_token() == '\''
   start = input.offset()
@@ -82,7 +83,7 @@ fn read_name(edit input: scan.Scanner) -> Text {
     fail input.error_at(start, "this name has a control character in it")
   }
 
-  name
+  name.trim()
 }
 
 fn read_word(edit input: scan.Scanner) -> Text { input.eat_until_one_of(name_enders) }

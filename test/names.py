@@ -8,8 +8,8 @@ from drawing import Branch, bounds, draw, layers_of, numbers, overlap, points_al
 
 STYLES = {("normal", "normal"): arial.REGULAR, ("bold", "italic"): arial.BOLD_ITALIC}
 
-# A name can't begin or end with a space, and a line of the map can't begin with #.
-LETTERS = sorted(set(arial.REGULAR) - set(" #"))
+# Spaces at the ends of a name are dropped.
+LETTERS = sorted(set(arial.REGULAR) - {" "})
 
 
 def text_box(text, layer):
