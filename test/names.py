@@ -4,12 +4,15 @@ import itertools
 import random
 
 import arial
+import fallback
 from drawing import Branch, bounds, draw, layers_of, numbers, overlap, points_along, random_tree
 
-STYLES = {("normal", "normal"): arial.REGULAR, ("bold", "italic"): arial.BOLD_ITALIC}
+REGULAR = {**arial.REGULAR, **fallback.REGULAR}
+BOLD_ITALIC = {**arial.BOLD_ITALIC, **fallback.BOLD_ITALIC}
+STYLES = {("normal", "normal"): REGULAR, ("bold", "italic"): BOLD_ITALIC}
 
 # Spaces at the ends of a name are dropped.
-LETTERS = sorted(set(arial.REGULAR) - {" "})
+LETTERS = sorted(set(REGULAR) - {" "})
 
 
 def text_box(text, layer):
