@@ -29,6 +29,7 @@
   quotes.
 - A map may repeat a line, but may not give a gene in the tree two species.
 - Room for a name is worked out for Helvetica or Arial, which the picture asks the viewer to use.
+  Letters other than the common Latin, Greek and Cyrillic ones get extra room.
 - Underscores in a species' name are shown as spaces. Gene names are shown as written, and the labels
   of gene ancestors aren't shown.
 - A species ancestor's label that has only digits, dots and slashes is taken for a support value, and

@@ -68,5 +68,6 @@ That a tree is well formed, and that each gene has a living species, is checked 
     several;
   - the table, the legend and each branch's counts agree with what's drawn.
 - That every name is inside the picture, and clear of the branches and the other names.
-  test/names.py measures them by Arial's widths, for Latin, Greek and Cyrillic letters. Other scripts
-  and other fonts aren't tested, and a wider font may not fit.
+  test/names.py measures common Latin, Greek and Cyrillic letters by Arial's widths. It measures
+  rarer ones, and Armenian, Georgian, Hebrew, Arabic, Coptic and Lao, by DejaVu Sans's. A name in
+  another script, or in a wider font, may not fit.

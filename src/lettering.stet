@@ -20,13 +20,19 @@ fn letter_width(letter: Char) -> Int {
     '@' => 102
     'A'..='Z' | '&' => 78
     '!'..='~' => 62
-    'æ' | 'ǽ' | 'œ' | 'ω' | 'ώ' | 'т' | 'ф' | 'ш' | 'щ' | 'ы' | 'ю' | 'љ' | 'њ' => 100
+    'æ' | 'œ' | 'ω' | 'ώ' | 'т' | 'ф' | 'ш' | 'щ' | 'ы' | 'ю' | 'љ' | 'њ' => 100
 
-    // Capitals and signs such as Щ and № can be wider than the font's size.
-    else => if unicode.char_width(letter) == 1 and not unicode.is_lower(letter) {
-      115
-    } else {
-      78 * unicode.char_width(letter)
-    }
+    // The rest of the common Latin, Greek and Cyrillic letters. Щ is wider than the font's size.
+    '\u{a0}'..='ſ' | 'Ά'..='ώ' | 'Ѐ'..='џ' => if unicode.is_lower(letter) { 78 } else { 115 }
+    else => unmeasured_width(letter)
+  }
+}
+
+// Any font may have to supply these, so they get more room than nearly all of them need.
+fn unmeasured_width(letter: Char) -> Int {
+  match unicode.char_width(letter) {
+    0 => 0    // An accent, which sits on the letter before it.
+    2 => 156  // An East Asian letter or an emoji, whose width hardly varies.
+    else => 175
   }
 }
