@@ -8,7 +8,11 @@ import ./names
 import ./tree { Tree }
 
 // The space between a branch's edge and its nearest lane.
-pub const padding = 6
+const padding = 6
+
+// What the claims mean by inside: far enough from the edge for a mark to fit. They don't use
+// `padding`, since a mistake there would then loosen them too.
+pub const clearance = 6
 
 const column_width = 28
 const branch_gap = 22
@@ -38,7 +42,7 @@ type Anchor { left: Int = 0, middle: Int = 0, spare: Size = 0 }
 
 pub spec fn is_inside(point: Point, branch: Rect) -> Bool {
   branch.left < point.x <= branch.right
-    and branch.top + padding <= point.y <= branch.bottom - padding
+    and branch.top + clearance <= point.y <= branch.bottom - clearance
 }
 
 // Each event is inside the branch where it happened, and a speciation is at the very end of it.

@@ -1,6 +1,6 @@
 // Works out the outline of each branch, and the route of each gene line through it.
 import ./history { History, is_linked }
-import ./layout { Layout, Point, Rect, is_layout_of, padding }
+import ./layout { Layout, Point, Rect, clearance, is_layout_of }
 
 part proofs/routes
 
@@ -41,11 +41,11 @@ spec fn Curve.advances(self) -> Bool {
   @start.x <= @lead.x <= @trail.x <= @end.x and @start.x < @end.x
 }
 
-// At that moment, one curve is straight above the other, with the padding between them.
+// At that moment, one curve is straight above the other, with the clearance between them.
 spec fn passes_above(upper: Curve, lower: Curve, at: Progress) -> Bool {
   whole = at.done + at.left
   upper.x_at(at) == lower.x_at(at)
-    and upper.y_at(at) + padding * whole * whole * whole <= lower.y_at(at)
+    and upper.y_at(at) + clearance * whole * whole * whole <= lower.y_at(at)
 }
 
 // The line is between the arm's edges all the way.
@@ -61,8 +61,8 @@ spec fn Arm.holds(self, line: Curve) -> Bool {
 spec fn holds_run(box: Rect, x1: Int, y1: Int, x2: Int, y2: Int) -> Bool {
   box.left <= min(x1, x2)
     and max(x1, x2) <= box.right
-    and box.top + padding <= min(y1, y2)
-    and max(y1, y2) <= box.bottom - padding
+    and box.top + clearance <= min(y1, y2)
+    and max(y1, y2) <= box.bottom - clearance
 }
 
 // Whether every point of the route is inside the outline.

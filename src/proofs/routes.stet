@@ -10,7 +10,7 @@ spec fn is_above(upper: Curve, lower: Curve) -> Bool {
 }
 
 spec fn is_over(upper: Point, lower: Point) -> Bool {
-  upper.x == lower.x and upper.y + padding <= lower.y
+  upper.x == lower.x and upper.y + clearance <= lower.y
 }
 
 // A point on a curve is a blend of its four points, by weights that are never negative.
