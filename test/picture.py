@@ -23,9 +23,10 @@ class Line:
     def __init__(self, points, is_solid):
         self.start, self.end, self.is_solid = points[0], points[-1], is_solid
 
-        # Lines are meant to meet at a mark, so a little is cut off each end.
+        # Lines are meant to meet at a mark, so a little is cut off each end. It has to be very
+        # little, since in a wide fork lines cross soon after their marks.
         def toward(a, b):
-            return a[0] + (b[0] - a[0]) / 8, a[1] + (b[1] - a[1]) / 8
+            return a[0] + (b[0] - a[0]) / 1000, a[1] + (b[1] - a[1]) / 1000
 
         cut = [toward(points[0], points[1]), *points[1:-1], toward(points[-1], points[-2])]
         self.bounds = bounds(cut)
@@ -185,10 +186,12 @@ def check(svg, gene_tree, homes):
                     genes_below=lambda point: sorted(map(written.index, tips(survivors(point)))))
 
 
-for seed in range(150):
+# The last few families are larger, for forks that are many lines wide.
+for seed in range(155):
     print("seed", seed)
     random.seed(seed)
     species = ["S%d" % number for number in range(random.randint(1, 12))]
-    homes = {"g%d" % number: random.choice(species) for number in range(random.randint(1, 25))}
+    gene_count = random.randint(1, 25) if seed < 150 else 70
+    homes = {"g%d" % number: random.choice(species) for number in range(gene_count)}
     gene_tree = random_tree(list(homes))
     check(draw(newick(random_tree(species)), newick(gene_tree), homes), gene_tree, homes)
