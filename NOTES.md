@@ -6,6 +6,15 @@
   unrooted tree, which is written with three children at the top.
 - **Was the gene present in the species tree's root?** We assume only what the genes show. The family
   begins in the lowest branch that covers all of them, and species outside it count no losses.
+- **Is an underscore the same as a space?** In Newick it is, outside quotes. We match names exactly,
+  so a map's `Homo sapiens` is refused for a tree's `Homo_sapiens`. A tree with both has two species,
+  which are shown with the same name.
+- **Should an only child keep its parent's name?** Trees cut from a taxonomy have many of them. We
+  drop the parent, so `((A,B))Mammals` shows no name. It adds no branch and no event.
+- **Which labels of species ancestors are names?** Ids such as `314146` are hidden as support values,
+  while `95%` and `1e-05` are shown. Two ancestors with one label get rows with one name in the table.
+- **Should the map be more forgiving?** We refuse a third column, a gene with no species even if it
+  isn't in the tree, and lines that end in CR alone. For CR, the message doesn't name the cause.
 
 ## Rules that must always hold
 1. Every gene ancestor sits at the lowest species ancestor that covers its descendants.
@@ -30,8 +39,8 @@
 - A map may repeat a line, but may not give a gene in the tree two species.
 - Room for a name is worked out for Helvetica or Arial, which the picture asks the viewer to use.
   Letters other than the common Latin, Greek and Cyrillic ones get extra room.
-- Underscores in a species' name are shown as spaces. Gene names are shown as written, and the labels
-  of gene ancestors aren't shown.
+- Underscores in a species' name are shown as spaces. Gene names are shown as written, though a
+  viewer shows a run of spaces as one. The labels of gene ancestors aren't shown.
 - A species ancestor's label that has only digits, dots and slashes is taken for a support value, and
   isn't shown. The table calls an ancestor with no name "ancestor of A and B".
 - Both copies from a duplication get new colors, unless it's in a living species. There are ten
