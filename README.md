@@ -17,9 +17,10 @@ lines leaving it.
 
 - **The species tree and the gene tree** are in Newick format. Each has to be rooted, fork only in
   two, and give each tip a different name. Branch lengths and `[comments]` are ignored.
-- **The map** has a line for each gene: its name, a tab or spaces, and its species, spelled exactly as
-  in the trees. Genes that aren't in the tree are skipped. So is a line that begins with `#`, unless
-  it lists a gene whose name does.
+- **The map** has a line for each gene: its name, a tab or spaces, and its species. Genes that aren't
+  in the tree are skipped. So is a line that begins with `#`, unless it lists a gene whose name does.
+- **Names** have to be spelled as in the trees, except that in a species' name an underscore is a
+  space. So `Homo_sapiens` matches `Homo sapiens`.
 
 It exits with 1 for a mistake in a file, 2 for a wrong command line or a file that it can't read, and
 3 if it can't write the output. Time and memory grow with the number of events, and 200,000 of them

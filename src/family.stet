@@ -1,4 +1,5 @@
 // A gene family: both trees, and the species that each sampled gene came from.
+import ./names
 import ./tree { Tree }
 
 // `homes` has an item for each gene node. A tip's is a tip of the species tree, and an ancestor's
@@ -42,7 +43,9 @@ pub fn Family.new(take species: Tree, take genes: Tree, map: Str) -> Family {
     }
 
     gene = gene_tips.get(gene_name) else continue
-    home = species_tips.get(species_name) else fail MapError.unknown_species(line, species_name)
+    home = species_tips.get(names.of_species(species_name))
+      else fail MapError.unknown_species(line, species_name)
+
     if homes[gene] is some(earlier) and earlier != home {
       fail MapError.second_species(line, gene_name)
     }

@@ -3,14 +3,20 @@ import ./newick
 
 // Returns the species of each gene, or why the map was refused.
 fn homes_from(map: Str) -> Text {
-  species = newick.parse("((Cat,'Red fox')Carnivores,Mouse);")
-  genes = newick.parse("((a,b)ab,'c 1');")
+  species = newick.parse("((Cat,'Red fox')Carnivores,Mouse);", :species)
+  genes = newick.parse("((a,b)ab,'c 1');", :genes)
   family = Family(species, genes, map) catch e { return e.message() }
   family.homes.filter_map(home => home).map(home => species.nodes[home].name).join(",")
 }
 
 test "a map may use tabs or spaces, in any order" {
   expect homes_from("c 1\tMouse\r\n  b   Red fox \r\na\tCat") == "Cat,Red fox,Mouse"
+}
+
+test "a map may spell a species with underscores, but not a gene" {
+  expect homes_from("a Red_fox\nb _Cat_\nc 1\tRed fox") == "Red fox,Cat,Red fox"
+  expect homes_from("a Red_fox\na Red fox\nb Cat\nc_1 Cat") == "no species is given for 'c 1'"
+  expect homes_from("a Grey_fox") == "line 1: 'Grey_fox' isn't a tip of the species tree"
 }
 
 test "comments, blank lines, repeats and other genes are skipped" {
@@ -52,20 +58,33 @@ fn can_be_told_apart(names: [Text]) -> Bool {
   not names.any(name => name.is_blank()) and names[0].trim() != names[1].trim()
 }
 
+// Writes `gap`, if there is one, for each space or underscore.
+fn respelled(name: Name, gap: Letter?) -> Text {
+  spelled(name.map(letter => if letter is :space | :underscore { gap else letter } else { letter }))
+}
+
 test "whatever their names, genes get the species that the map gives" (
   gene_names: [Name; 2],
   species_names: [Name; 2],
 ) {
   genes = gene_names.map(name => spelled(name))
   species = species_names.map(name => spelled(name))
-  for names in [genes, species] {
-    if not can_be_told_apart(names) {
-      expect newick.parse(pair_of(names)) fails scan.ParseError { .. }
-      return
-    }
+  if not can_be_told_apart(genes) {
+    expect newick.parse(pair_of(genes), :genes) fails scan.ParseError { .. }
+    return
   }
 
-  map = "{genes[0]}\t{species[1]}\n{genes[1]}\t{species[0]}\n"
-  family = Family(newick.parse(pair_of(species)), newick.parse(pair_of(genes)), map)
-  expect family.homes == [1, 0, none]
+  if not can_be_told_apart(species_names.map(name => respelled(name, :space))) {
+    expect newick.parse(pair_of(species), :species) fails scan.ParseError { .. }
+    return
+  }
+
+  species_tree = newick.parse(pair_of(species), :species)
+  gene_tree = newick.parse(pair_of(genes), :genes)
+  gaps: [Letter?; 3] = [none, :space, :underscore]
+  for gap in gaps {
+    listed = species_names.map(name => respelled(name, gap))
+    map = "{genes[0]}\t{listed[1]}\n{genes[1]}\t{listed[0]}\n"
+    expect Family(species_tree, gene_tree, map).homes == [1, 0, none]
+  }
 }

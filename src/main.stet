@@ -44,17 +44,17 @@ fn read_text(file: cli.File) -> Text {
   text.trim_prefix("\u{feff}")  // Some editors begin a file with a byte-order mark.
 }
 
-fn read_tree(file: cli.File) -> Tree {
+fn read_tree(file: cli.File, subject: newick.Subject) -> Tree {
   text = read_text(file)
-  newick.parse(text) catch e {
+  newick.parse(text, subject) catch e {
     message = "{file.text()}: line {e.line}, column {e.column}: {e.message}"
     fail Failure { problem: :wrong_input, message }
   }
 }
 
 fn read_family(options: Options) -> Family {
-  species = read_tree(options.species)
-  genes = read_tree(options.genes)
+  species = read_tree(options.species, :species)
+  genes = read_tree(options.genes, :genes)
   map = read_text(options.map)
   Family(species, genes, map) catch e {
     fail Failure { problem: :wrong_input, message: "{options.map.text()}: {e.message()}" }

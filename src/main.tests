@@ -116,3 +116,43 @@ test "the map can list a gene that begins with # or has a space at one end" with
     expect run_command("species genes map --table") == CommandResult { stdout: table_text }
   })
 }
+
+fn table_for(species: Str, genes: Str, map: Str) -> CommandResult {
+  write_file("species", species)
+  write_file("genes", genes)
+  write_file("map", map)
+  run_command("species genes map --table")
+}
+
+// Each row has | in place of its tabs.
+fn printed_table(rows: [Str]) -> CommandResult {
+  text = "branch|entering|duplications|losses|leaving\n{rows.join("\n")}\n"
+  CommandResult { stdout: text.replace("|", "\t") }
+}
+
+test "either file may spell a species with underscores or with spaces" with scenarios {
+  with_tool(() => {
+    expect table_for(
+      "((Homo_sapiens,'Mus musculus'),'Gallus_gallus');\n",
+      "(((h_1,m_1),h_2),c_1);\n",
+      "h_1\tHomo sapiens\nh_2 Homo_sapiens\nm_1\tMus_musculus\nc_1 Gallus gallus\n",
+    )
+      == printed_table([
+        "Homo sapiens|2|0|0|2",
+        "Mus musculus|2|0|1|1",
+        "ancestor of Homo sapiens and Mus musculus|1|1|0|2",
+        "Gallus gallus|1|0|0|1",
+        "ancestor of Homo sapiens and Gallus gallus|1|0|0|1",
+      ])
+  })
+}
+
+test "an underscore can't tell two species apart, but it tells genes apart" with scenarios {
+  with_tool(() => {
+    species = "((Homo_sapiens,'Homo sapiens'),Mouse);\n"
+    expect table_for(species, "(h,m);\n", "h\tHomo_sapiens\nm\tMouse\n")
+      == refusal(1, "species: line 1, column 16: two tips are named 'Homo sapiens'")
+    expect table_for("(A,B);\n", "(a_1,b);\n", "a 1\tA\nb\tB\n")
+      == refusal(1, "map: no species is given for 'a_1'")
+  })
+}

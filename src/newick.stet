@@ -1,12 +1,16 @@
 // Reads a tree in the Newick format, such as `((Human:0.1,Mouse:0.3)Mammals,Chicken);`.
 import scan
 import unicode
+import ./names
 import ./tree { Builder, Tree }
 
 const name_enders = ascii_set("()[]':;, \t\r\n")
 
+// What a tree's tips are, which decides how its names are read.
+pub type Subject = species | genes
+
 // Branch lengths and [comments] are read and dropped. Every tip needs a name of its own.
-pub fn parse(text: Str) -> Tree {
+pub fn parse(text: Str, subject: Subject) -> Tree {
   var input = scan.new(text, scan.Comments { open: "[", close: "]" })
   var builder = Builder(), tip_names = Set<Text>()
 
@@ -16,10 +20,10 @@ pub fn parse(text: Str) -> Tree {
   if input.skip_to_token() is none { fail input.error("expected a tree") }
   loop {
     while input.eat_token("(") { open.push(false) }
-    builder.add_tip(read_tip(edit input, edit tip_names))
+    builder.add_tip(read_tip(edit input, subject, edit tip_names))
 
     while not open.is_empty() and input.eat_token(")") {
-      name = read_label(edit input)
+      name = read_label(edit input, subject)
 
       // Parentheses around a single child add no ancestor.
       if open.pop() == true { builder.join(name) }
@@ -49,10 +53,10 @@ fn too_many_children(is_root: Bool) -> Str {
   }
 }
 
-fn read_tip(edit input: scan.Scanner, edit seen: Set<Text>) -> Text {
+fn read_tip(edit input: scan.Scanner, subject: Subject, edit seen: Set<Text>) -> Text {
   _ = input.skip_to_token()
   start = input.offset()
-  name = read_label(edit input)
+  name = read_label(edit input, subject)
   if name.is_blank() { fail input.error_at(start, "expected a name") }
   if seen.has(name) { fail input.error_at(start, "two tips are named '{name}'") }
   seen.add(name)
@@ -60,8 +64,8 @@ fn read_tip(edit input: scan.Scanner, edit seen: Set<Text>) -> Text {
 }
 
 // Reads a name and a branch length, either of which may be missing, and returns the name.
-fn read_label(edit input: scan.Scanner) -> Text {
-  name = read_name(edit input)
+fn read_label(edit input: scan.Scanner, subject: Subject) -> Text {
+  name = read_name(edit input, subject)
   if input.eat_token(":") {
     _ = input.skip_to_token()
     start = input.offset()
@@ -75,7 +79,7 @@ fn read_label(edit input: scan.Scanner) -> Text {
 
 // A tab or a line break in a name would break the map and the table. Spaces at its ends are
 // dropped, as they are in the map.
-fn read_name(edit input: scan.Scanner) -> Text {
+fn read_name(edit input: scan.Scanner, subject: Subject) -> Text {
   is_quoted = input.skip_to_token() == '\''
   start = input.offset()
   name = if is_quoted { read_quoted(edit input) } else { read_word(edit input) }
@@ -83,7 +87,10 @@ fn read_name(edit input: scan.Scanner) -> Text {
     fail input.error_at(start, "this name has a control character in it")
   }
 
-  name.trim()
+  match subject {
+    :species => names.of_species(name)
+    :genes => name.trim()
+  }
 }
 
 fn read_word(edit input: scan.Scanner) -> Text { input.eat_until_one_of(name_enders) }

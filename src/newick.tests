@@ -5,8 +5,8 @@ fn written(tree: Tree, at: Size) -> Text {
 }
 
 // Returns the tree in its plainest form, or where and why it was refused.
-fn reread(text: Str) -> Text {
-  tree = parse(text) catch e { return "{e.line}:{e.column} {e.message}" }
+fn reread(text: Str, subject: Subject = :genes) -> Text {
+  tree = parse(text, subject) catch e { return "{e.line}:{e.column} {e.message}" }
   written(tree, tree.root())
 }
 
@@ -22,6 +22,14 @@ test "a tree may be one tip, and an only child takes its parent's place" {
   expect reread("(((a)x,b)y)z;") == "(a,b)y"
 }
 
+test "an underscore is a space in a species' name, and not in a gene's" {
+  expect reread("((a_b,'c_d')_e__f_,' _g_ ')_;", :species) == "((a b,c d)e  f,g)"
+  expect reread("(a_b,'a b');", :species) == "1:6 two tips are named 'a b'"
+  expect reread("(a,a_);", :species) == "1:4 two tips are named 'a'"
+  expect reread("(a,__);", :species) == "1:4 expected a name"
+  expect reread("((a_b,'a b'),(_,a_b_));", :genes) == "((a_b,a b),(_,a_b_))"
+}
+
 test "a mistake is reported with its place" {
   expect reread(" ") == "1:2 expected a tree"
   expect reread("(a,);") == "1:4 expected a name"
@@ -33,7 +41,7 @@ test "a mistake is reported with its place" {
   expect reread("(a,'b\tc');") == "1:4 this name has a control character in it"
   expect reread("(a,b));") == "1:6 expected nothing after the tree"
   expect reread("(a,b);(c,d);") == "1:7 expected nothing after the tree"
-  expect parse("(a,b)[never closed") fails scan.ParseError { .. }
+  expect parse("(a,b)[never closed", :genes) fails scan.ParseError { .. }
 }
 
 test "a name can't have any control character in it" {
@@ -52,13 +60,13 @@ test "a node with three children is refused" {
 test "a deep tree doesn't overflow the stack" {
   var text = "(".repeat(50_000) + "first"
   for number in 0..50_000 { text.add(",t{number})") }
-  expect parse(text).nodes[0].depth == 50_000
+  expect parse(text, :genes).nodes[0].depth == 50_000
 }
 
 test "damaged text is refused, or read as a whole tree" (position: u8, new_byte: u8?) {
   var bytes = copy "[c]((a:1,'b''c')x:2.5,(d,(e)));".bytes
   at = Int(position) % bytes.size
   if new_byte is some(byte) { bytes[at] = byte } else { bytes.truncate(at) }
-  tree = parse(bytes.utf8_lossy()) catch _ { return }
+  tree = parse(bytes.utf8_lossy(), each(Subject.all)) catch _ { return }
   expect tree.size() == 2 * tree.nodes.count(node => node.fork is none) - 1
 }

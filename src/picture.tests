@@ -10,7 +10,8 @@ test "each branch has its counts as a tooltip" {
 }
 
 test "a name can't add markup" {
-  family = Family(newick.parse("'<b>&';"), newick.parse("'</svg>';"), "</svg> <b>&")
+  species = newick.parse("'<b>&';", :species)
+  family = Family(species, newick.parse("'</svg>';", :genes), "</svg> <b>&")
   svg = draw(infer(family))
   expect svg.contains(">&lt;b&gt;&amp;</text>") and svg.contains(">&lt;/svg&gt;</text>")
   expect svg.count("</svg>") == 1 and not svg.contains("<b>")

@@ -39,7 +39,7 @@ def check(svg, genes, species):
         for name in ["gene-names", "species-names", "legend"]
     }
     assert sorted(name for name, _ in texts["gene-names"]) == sorted(genes)
-    shown = [name.replace("_", " ") for name in species]
+    shown = [name.replace("_", " ").strip(" ") for name in species]
     assert sorted(name for name, _ in texts["species-names"]) == sorted(shown)
 
     branches = [Branch(path) for path in layers["branches"]]
@@ -96,7 +96,7 @@ def try_family(species_tree, gene_tree, homes, name_ancestor):
 # A long run of one letter uses up the margins, if that letter's width is guessed too low.
 for letter in LETTERS:
     print("letter", ascii(letter))
-    run = letter * 200
+    run = letter * 200 + "i"  # Underscores at the end of a species' name would be dropped.
     try_family(("a" + run, "b"), ("g" + run, "h"), {"g" + run: "a" + run, "h": "b"},
                lambda: "r" + run)
 
