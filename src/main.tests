@@ -156,3 +156,28 @@ test "an underscore can't tell two species apart, but it tells genes apart" with
       == refusal(1, "map: no species is given for 'a_1'")
   })
 }
+
+test "support values aren't shown as names" with scenarios {
+  with_tool(() => {
+    expect table_for(
+      "((((((A,B)95%,C)1e-05,D)1.0E-4/88%,E)E1,F)2e,G)314146;\n",
+      "(((a,b),c),d);\n",
+      "a A\nb B\nc C\nd D\n",
+    )
+      == printed_table([
+        "A|1|0|0|1",
+        "B|1|0|0|1",
+        "ancestor of A and B|1|0|0|1",
+        "C|1|0|0|1",
+        "ancestor of A and C|1|0|0|1",
+        "D|1|0|0|1",
+        "ancestor of A and D|1|0|0|1",
+        "E|0|0|0|0",
+        "E1|0|0|0|0",
+        "F|0|0|0|0",
+        "2e|0|0|0|0",
+        "G|0|0|0|0",
+        "ancestor of A and G|0|0|0|0",
+      ])
+  })
+}

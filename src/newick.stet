@@ -23,7 +23,7 @@ pub fn parse(text: Str, subject: Subject) -> Tree {
     builder.add_tip(read_tip(edit input, subject, edit tip_names))
 
     while not open.is_empty() and input.eat_token(")") {
-      name = read_label(edit input, subject)
+      name = read_ancestor(edit input, subject)
 
       // Parentheses around a single child add no ancestor.
       if open.pop() == true { builder.join(name) }
@@ -61,6 +61,12 @@ fn read_tip(edit input: scan.Scanner, subject: Subject, edit seen: Set<Text>) ->
   if seen.has(name) { fail input.error_at(start, "two tips are named '{name}'") }
   seen.add(name)
   name
+}
+
+// Returns the name that follows a closing parenthesis, which is empty if there's none.
+fn read_ancestor(edit input: scan.Scanner, subject: Subject) -> Text {
+  name = read_label(edit input, subject)
+  if subject is :species and names.is_support_value(name) { "" } else { name }
 }
 
 // Reads a name and a branch length, either of which may be missing, and returns the name.
