@@ -21,6 +21,8 @@ lines leaving it.
   in the tree are skipped. So is a line that begins with `#`, unless it lists a gene whose name does.
 - **Names** have to be spelled as in the trees, except that in a species' name an underscore is a
   space. So `Homo_sapiens` matches `Homo sapiens`.
+- **Parentheses around a single child** add no branch. They name a species ancestor that has no name
+  of its own, so `((A,B))Mammals` is drawn as `(A,B)Mammals`.
 - **Support values** on species ancestors, such as `95%`, `1e-05` or `0.9/87`, aren't shown. Nor is an
   id such as `314146`, since it can't be told from one. To show an id, begin it with a letter.
 

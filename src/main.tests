@@ -181,3 +181,27 @@ test "support values aren't shown as names" with scenarios {
       ])
   })
 }
+
+test "an only child takes its parent's name" with scenarios {
+  with_tool(() => {
+    expect table_for(
+      "((((Human)Homo,Mouse)95)Mammals,"
+        + "((((Chicken,Anole))Sauria)Reptiles,((Frog,Toad)Anura)Amphibia))Tetrapods;\n",
+      "((h,m),(c,f));\n",
+      "h Human\nm Mouse\nc Chicken\nf Frog\n",
+    )
+      == printed_table([
+        "Human|1|0|0|1",
+        "Mouse|1|0|0|1",
+        "Mammals|1|0|0|1",
+        "Chicken|1|0|0|1",
+        "Anole|1|0|1|0",
+        "Sauria|1|0|0|1",
+        "Frog|1|0|0|1",
+        "Toad|1|0|1|0",
+        "Anura|1|0|0|1",
+        "ancestor of Chicken and Frog|1|0|0|1",
+        "Tetrapods|1|0|0|1",
+      ])
+  })
+}

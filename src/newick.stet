@@ -25,8 +25,9 @@ pub fn parse(text: Str, subject: Subject) -> Tree {
     while not open.is_empty() and input.eat_token(")") {
       name = read_ancestor(edit input, subject)
 
-      // Parentheses around a single child add no ancestor.
-      if open.pop() == true { builder.join(name) }
+      // Parentheses around a single child add no ancestor, but may name the child. A tip always has
+      // a name already.
+      if open.pop() == true { builder.join(name) } else { builder.name_if_unnamed(name) }
     }
 
     has_comma = open.last() else break

@@ -22,6 +22,14 @@ test "a tree may be one tip, and an only child takes its parent's place" {
   expect reread("(((a)x,b)y)z;") == "(a,b)y"
 }
 
+test "an only child with no name takes the nearest one" {
+  expect reread("((A,B))Mammals;", :species) == "(A,B)Mammals"
+  expect reread("((((((A,B)95)_)1e-5%)Near_by:2)Far);", :species) == "(A,B)Near by"
+  expect reread("((A,B)Own)Parent;", :species) == "(A,B)Own"
+  expect reread("((95)Genus,((B,C)));", :species) == "(95,(B,C))"
+  expect reread("(((A,B),C))Outer;", :species) == "((A,B),C)Outer"
+}
+
 test "an underscore is a space in a species' name, and not in a gene's" {
   expect reread("((a_b,'c_d')_e__f_,' _g_ ')_;", :species) == "((a b,c d)e  f,g)"
   expect reread("(a_b,'a b');", :species) == "1:6 two tips are named 'a b'"

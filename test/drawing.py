@@ -27,11 +27,11 @@ def draw(species, genes, homes):
     return ElementTree.fromstring(subprocess.check_output([os.environ["PROGRAM"], *inputs]))
 
 
-def last_table():
-    """Returns what --table says of the family that was drawn last, as each branch's counts."""
+def last_rows():
+    """Returns what --table says of the family that was drawn last, as each branch's name and counts."""
     command = [os.environ["PROGRAM"], "species", "genes", "map", "--table"]
     rows = [line.split("\t") for line in subprocess.check_output(command, text=True).splitlines()]
-    return {name: list(map(int, counts)) for name, *counts in rows[1:]}
+    return [(name, list(map(int, counts))) for name, *counts in rows[1:]]
 
 
 def layers_of(svg):

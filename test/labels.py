@@ -1,9 +1,10 @@
 #!/usr/bin/env python3
 """Checks what $PROGRAM calls each species ancestor, against a plain model of the rules."""
 import itertools
+import random
 import re
 
-from drawing import draw, last_table, layers_of
+from drawing import Branch, draw, last_rows, layers_of, newick, random_tree
 
 NUMBER = r"([0-9]+\.?[0-9]*|\.[0-9]+)([eE][+-]?[0-9]+)?%?"
 SUPPORT = re.compile(r"[0-9./]*|%s(/%s)*" % (NUMBER, NUMBER))
@@ -20,4 +21,47 @@ ladder = "(" * len(labels) + "T" + "".join(",T%d)%s" % pair for pair in enumerat
 svg = draw(ladder, "g", {"g": "T"})
 names = [label for label in labels if not SUPPORT.fullmatch(label)]
 assert [name for name in drawn_names(svg) if not name.startswith("T")] == names
-assert [name for name in last_table() if not name.startswith(("T", "ancestor of"))] == names
+assert [name for name, _ in last_rows() if not name.startswith(("T", "ancestor of"))] == names
+
+LABELS = ["", "", "", "95", "1e-3/80%", "_", "7_", "Aves", "Old_world", "'Old world'", "S_0", "'S 1'"]
+
+
+def as_shown(label):
+    return label.strip("'").replace("_", " ").strip()
+
+
+def first_tip(tree):
+    return as_shown(tree) if isinstance(tree, str) else first_tip(tree[0])
+
+
+def decorate(tree):
+    """Adds labels and single children. Returns the Newick, and each node's name and descent."""
+    around = random.choices(LABELS, k=random.choice([0, 0, 1, 3]))
+    if isinstance(tree, str):
+        text, nodes = tree, [(as_shown(tree), None)]
+    else:
+        (upper, upper_nodes), (lower, lower_nodes) = map(decorate, tree)
+        own = random.choice(LABELS)
+        name = next((name for name in map(as_shown, [own, *around]) if not SUPPORT.fullmatch(name)), "")
+        descent = "ancestor of %s and %s" % tuple(map(first_tip, tree))
+        text, nodes = "(%s,%s)%s" % (upper, lower, own), upper_nodes + lower_nodes + [(name, descent)]
+    return "(" * len(around) + text + "".join(")" + label for label in around), nodes
+
+
+for seed in range(300):
+    print("seed", seed)
+    random.seed(seed)
+    species = ["S_%d" % number for number in range(random.randint(1, 8))]
+    homes = {"g%d" % number: random.choice(species) for number in range(random.randint(1, 10))}
+    species_tree, gene_tree = random_tree(species), random_tree(list(homes))
+    draw(newick(species_tree), newick(gene_tree), homes)
+    plain_counts = [counts for _, counts in last_rows()]
+
+    text, nodes = decorate(species_tree)
+    svg = draw(text, decorate(gene_tree)[0], homes)
+    rows = last_rows()
+    assert [counts for _, counts in rows] == plain_counts, "a label or an only child changed a count"
+    assert [name for name, _ in rows] == [name or descent for name, descent in nodes]
+    assert drawn_names(svg) == [name for name, _ in nodes if name]
+    branches = map(Branch, layers_of(svg)["branches"])
+    assert sorted((branch.name, branch.counts) for branch in branches) == sorted(rows)

@@ -4,7 +4,7 @@ import itertools
 import random
 from collections import Counter
 
-from drawing import (Branch, bounds, draw, last_table, layers_of, newick, numbers, overlap,
+from drawing import (Branch, bounds, draw, last_rows, layers_of, newick, numbers, overlap,
                      points_along, random_tree)
 
 LOOKS = {"origin": "triangle", "duplication": "square", "speciation": "ring", "gene": "dot",
@@ -151,7 +151,7 @@ def check(svg, gene_tree, homes):
         leaving = tally["speciation"] + tally["gene"]
         assert leaving == tally["entering"] + tally["duplication"] - tally["loss"]
         assert branch.counts == [tally["entering"], tally["duplication"], tally["loss"], leaving]
-    assert last_table() == {branch.name: branch.counts for branch in branches}
+    assert dict(last_rows()) == {branch.name: branch.counts for branch in branches}
 
     # A branch that no line enters is paler than any that one does.
     for empty, entered in itertools.product(branches, branches):
