@@ -13,7 +13,8 @@ where copies arose and where they were lost.
 
 It takes three files, and prints the SVG unless `-o` names a file. With `--table` it writes
 tab-separated counts instead: the lines entering each branch, its duplications, its losses, and the
-lines leaving it.
+lines leaving it. If an ancestor has the same name as another branch, the table and the hover text
+call it `NAME (ancestor of A and B)`.
 
 - **The species tree and the gene tree** are in Newick format. Each has to be rooted, fork only in
   two, and give each tip a different name. Branch lengths and `[comments]` are ignored.

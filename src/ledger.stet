@@ -70,10 +70,11 @@ pub fn accounts(history: History) -> List<Account> {
 
 // Returns the accounts as tab-separated text, with each ancestor after its descendants.
 pub fn as_table(history: History) -> Text {
+  branch_names = names.of_branches(history.family.species)
   var text = "branch\tentering\tduplications\tlosses\tleaving\n"
   for species, account in accounts(history) {
     Account { entering, duplications, losses, leaving } = account
-    name = names.describe(history.family.species, species)
+    name = branch_names[species]
     text.add("{name}\t{entering}\t{duplications}\t{losses}\t{leaving}\n")
   }
 

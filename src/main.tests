@@ -205,3 +205,24 @@ test "an only child takes its parent's name" with scenarios {
       ])
   })
 }
+
+test "ancestors that share a name with another branch are told apart" with scenarios {
+  with_tool(() => {
+    expect table_for(
+      "((((D_virilis,D_mojavensis)Drosophila,D_melanogaster)Drosophila,Musca)Musca,Aedes)Diptera;\n",
+      "((v,(m1,m2)),a);\n",
+      "v D_virilis\nm1 D_melanogaster\nm2 D_melanogaster\na Aedes\n",
+    )
+      == printed_table([
+        "D virilis|1|0|0|1",
+        "D mojavensis|1|0|1|0",
+        "Drosophila (ancestor of D virilis and D mojavensis)|1|0|0|1",
+        "D melanogaster|1|1|0|2",
+        "Drosophila (ancestor of D virilis and D melanogaster)|1|0|0|1",
+        "Musca|1|0|1|0",
+        "Musca (ancestor of D virilis and Musca)|1|0|0|1",
+        "Aedes|1|0|0|1",
+        "Diptera|1|0|0|1",
+      ])
+  })
+}

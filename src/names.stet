@@ -31,11 +31,29 @@ pub fn label(species: Tree, node: Size) -> Text? {
   if name.is_empty() { none } else { name }
 }
 
-// Identifies an ancestor that has no name by a species from each side of it.
-pub fn describe(species: Tree, node: Size) -> Text {
-  if label(species, node) is some(name) { return name }
+// Returns what the table and the hover text call each branch.
+pub fn of_branches(species: Tree) -> List<Text> {
+  var called = List.filled_by(species.size(), node => describe(species, node))
+  var branches_called = Map<Text, Int>()
+  for name in called { branches_called.increment(name) }
+
+  for node, edit name in called {
+    if not species.is_tip(node) and label(species, node) is not none and branches_called[name] > 1 {
+      name.add(" ({by_descendants(species, node)})")
+    }
+  }
+
+  called
+}
+
+fn describe(species: Tree, node: Size) -> Text {
+  label(species, node) else by_descendants(species, node)
+}
+
+// Identifies an ancestor by a species from each side of it.
+fn by_descendants(species: Tree, node: Size) -> Text {
   sides = species.nodes[node].fork else panic("every tip has a name")
-  upper = describe(species, species.nodes[sides.upper].first)
-  lower = describe(species, species.nodes[sides.lower].first)
-  "ancestor of {upper} and {lower}"
+  upper = species.nodes[species.nodes[sides.upper].first]
+  lower = species.nodes[species.nodes[sides.lower].first]
+  "ancestor of {upper.name} and {lower.name}"
 }

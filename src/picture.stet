@@ -20,9 +20,8 @@ pub fn draw(history: History) -> Text {
   line_colors = colors.of_lines(history)
   tree = history.family.species
   genes = history.family.genes.nodes.filter(node => node.fork is none).map(node => node.name)
-  living = List.filled_by(tree.size(), species => species).filter(species => tree.is_tip(species))
   species_left = placed.width + widest(genes, gene_size) + 3 * label_gap
-  species_names = living.map(species => names.describe(tree, species))
+  species_names = tree.nodes.filter(node => node.fork is none).map(node => node.name)
   key = legend.draw(history, top: placed.height)
   width = max(species_left + widest(species_names, species_size), key.width) + 2 * margin
   height = placed.height + legend.height + 2 * margin
@@ -64,13 +63,13 @@ fn sum_of(account: Account) -> Text {
 fn draw_branches(history: History, placed: Layout) -> List<Html> {
   proved require is_layout_of(history, placed)
 
-  tree = history.family.species
+  branch_names = names.of_branches(history.family.species)
   var empty = List<Html>(), occupied = List<Html>()
   for species, account in ledger.accounts(history) {
     outline = routes.outline(history, placed, species)
     color = if account.entering == 0 { "#eeece6" } else { "#e6e2d7" }
     shape: Html = """
-      <path d="{outline.path()}" fill="{color}" stroke="{color}"><title>{names.describe(tree, species)}: {sum_of(account)}</title></path>
+      <path d="{outline.path()}" fill="{color}" stroke="{color}"><title>{branch_names[species]}: {sum_of(account)}</title></path>
 
       """
     if account.entering == 0 { empty.push(shape) } else { occupied.push(shape) }

@@ -9,6 +9,12 @@ test "each branch has its counts as a tooltip" {
   expect svg.contains("<title>A: 2 in + 0 duplications − 1 loss = 1 out</title>")
 }
 
+test "a shared name is told apart in its tooltip, and drawn as it is" {
+  svg = draw(infer(family_of("((A,B)A,C)Root;", "(a,c);")))
+  expect svg.contains("<title>A (ancestor of A and B): ") and svg.contains("<title>A: ")
+  expect layer(svg, "species-names").count(">A<") == 2
+}
+
 test "a name can't add markup" {
   species = newick.parse("'<b>&';", :species)
   family = Family(species, newick.parse("'</svg>';", :genes), "</svg> <b>&")

@@ -48,6 +48,11 @@ def decorate(tree):
     return "(" * len(around) + text + "".join(")" + label for label in around), nodes
 
 
+def in_table(name, descent, nodes):
+    is_shared = [other for other, _ in nodes].count(name) > 1
+    return "%s (%s)" % (name, descent) if name and descent and is_shared else name or descent
+
+
 for seed in range(300):
     print("seed", seed)
     random.seed(seed)
@@ -61,7 +66,8 @@ for seed in range(300):
     svg = draw(text, decorate(gene_tree)[0], homes)
     rows = last_rows()
     assert [counts for _, counts in rows] == plain_counts, "a label or an only child changed a count"
-    assert [name for name, _ in rows] == [name or descent for name, descent in nodes]
+    assert [name for name, _ in rows] == [in_table(*node, nodes) for node in nodes]
+    assert len(dict(rows)) == len(rows), "two branches have one name"
     assert drawn_names(svg) == [name for name, _ in nodes if name]
     branches = map(Branch, layers_of(svg)["branches"])
     assert sorted((branch.name, branch.counts) for branch in branches) == sorted(rows)
