@@ -20,6 +20,8 @@ call it `NAME (ancestor of A and B)`.
   two, and give each tip a different name. Branch lengths and `[comments]` are ignored.
 - **The map** has a line for each gene: its name, a tab or spaces, and its species. Genes that aren't
   in the tree are skipped. So is a line that begins with `#`, unless it lists a gene whose name does.
+  It may come from a spreadsheet that's saved with tabs: the first two columns that aren't blank are
+  read, and the rest are ignored.
 - **Names** have to be spelled as in the trees, except that in a species' name an underscore is a
   space. So `Homo_sapiens` matches `Homo sapiens`.
 - **Parentheses around a single child** add no branch. They name a species ancestor that has no name

@@ -30,14 +30,14 @@ pub fn MapError.message(self) -> Text {
 
 // Each line of `map` has a gene's name and then its species'. Genes that aren't in the tree are
 // skipped, so that one map can serve many families. That skips a # comment too, and still lets a
-// gene's name begin with #.
+// gene's name begin with #. A line ends in LF, CRLF or CR.
 pub fn Family.new(take species: Tree, take genes: Tree, map: Str) -> Family {
   species_tips = tips_by_name(species)
   gene_tips = tips_by_name(genes)
   var homes = List<Size?>.filled(genes.size(), none)
-  for index, text in map.lines() {
+  for index, text in map.replace("\r\n", "\n").replace("\r", "\n").lines() {
     line = index + 1
-    (gene_name, species_name) = split_pair(text.trim()) else {
+    (gene_name, species_name) = split_pair(text) else {
       if text.is_blank() or text.trim().starts_with("#") { continue }
       fail MapError.not_a_pair(line)
     }
@@ -60,9 +60,15 @@ pub fn Family.new(take species: Tree, take genes: Tree, map: Str) -> Family {
   Family { species, genes, homes }
 }
 
-// A tab comes first, so that a gene's name can have spaces in it.
+// A tab comes first, so that a gene's name can have spaces in it. A spreadsheet may add blank
+// columns, or further ones.
 fn split_pair(line: Str) -> (Str, Str)? {
-  (gene, species) = if line.has('\t') { line.cut('\t') } else { line.cut(' ') }
+  if line.has('\t') {
+    [gene, species, ..] = line.split('\t').filter(column => not column.is_blank()) else return none
+    return (gene.trim(), species.trim())
+  }
+
+  (gene, species) = line.trim().cut(' ')
   (gene.trim(), (try species).trim())
 }
 

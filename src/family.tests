@@ -34,6 +34,30 @@ test "a wrong map is refused" {
   expect homes_from("") == "no species is given for 'a'"
 }
 
+test "blank columns and further ones are ignored, but only on a line with tabs" {
+  expect homes_from("a\tCat\tMouse\n\t \tb\t\t Red fox \t9627\n\t\t\nc 1\t\u{a0}\tMouse\t")
+    == "Cat,Red fox,Mouse"
+  expect homes_from("a Cat 9685") == "line 1: 'Cat 9685' isn't a tip of the species tree"
+  expect homes_from("a\t_\tCat") == "line 1: '_' isn't a tip of the species tree"
+}
+
+test "a gene with no species is refused, even if it isn't in the tree" {
+  line = each("z", "z\t \t", "\tz", "a,Cat", "c 1\t", "a Cat\t")
+  expect homes_from("b Cat\n{line}\n") == "line 2: expected a gene and its species"
+}
+
+test "each kind of line ending counts as one line, in any mix" {
+  first = each("\n", "\r\n", "\r")
+  second = each("\n", "\r\n", "\r")
+  expect homes_from("#map{first}a Cat{second}b\tMouse{first}c 1\tCat{second}") == "Cat,Mouse,Cat"
+  expect homes_from("a Cat{first}{first}b Cat{second}{second}z")
+    == "line 5: expected a gene and its species"
+}
+
+test "a CR before a CRLF ends a line of its own, and so does one after an LF" {
+  expect homes_from("a Cat\r\r\nb Cat\n\rz") == "line 5: expected a gene and its species"
+}
+
 // Letters that mean something in a tree or a map, and a plain one.
 table Letter     | text: Str {
   plain          | "a"
@@ -86,5 +110,9 @@ test "whatever their names, genes get the species that the map gives" (
     listed = species_names.map(name => respelled(name, gap))
     map = "{genes[0]}\t{listed[1]}\n{genes[1]}\t{listed[0]}\n"
     expect Family(species_tree, gene_tree, map).homes == [1, 0, none]
+
+    // A further column names the other species, so reading the wrong one would show.
+    sheet = "\t{genes[0]}\t{listed[1]}\t{listed[0]}\r{genes[1]}\t \t{listed[0]}\t{listed[1]}\r"
+    expect Family(species_tree, gene_tree, sheet).homes == [1, 0, none]
   }
 }

@@ -226,3 +226,13 @@ test "ancestors that share a name with another branch are told apart" with scena
       ])
   })
 }
+
+test "the map may come from a spreadsheet" with scenarios {
+  with_tool(() => {
+    map = "gene\tspecies\ttaxon\ra\tA\t9606\rb\t\tB\t\tC\r\nc C\r"
+    expect table_for("((A,B)X,C)Y;\n", "((a,c),b);\n", map)
+      == printed_table(["A|2|0|1|1", "B|2|0|1|1", "X|2|0|0|2", "C|2|0|1|1", "Y|1|1|0|2"])
+    expect table_for("((A,B),C);\n", "((a,b),c);\n", "a\tA\t1\r\nb\tB\t2\rz\rc\tC\t3\r")
+      == refusal(1, "map: line 3: expected a gene and its species")
+  })
+}
