@@ -40,6 +40,13 @@ same_names = [(name, name) for name in names]
 # Two trees that agree, and are as deep as they can be.
 check(ladder(names), ladder(names), same_names, duplications=0, losses=0)
 
+# The same trees, with every ancestor named X by a parent that holds it alone. In the table, each
+# then has to be told apart from all the others.
+only_children = "((" * (len(names) - 1) + names[0] + "".join(",%s)95%%)X" % tip for tip in names[1:])
+check(only_children, ladder(names), same_names, duplications=0, losses=0)
+ancestors = [row.split("\t")[0] for row in run("--table").decode().splitlines()[3::2]]
+assert ancestors == ["X (ancestor of n0 and %s)" % tip for tip in names[1:]]
+
 # Two copies of a whole balanced tree.
 half = names[:50_000]
 copies = ["copy" + name for name in half]
