@@ -67,6 +67,9 @@ That a tree is well formed, and that each gene has a living species, is checked 
 ## What's only tested
 
 - Reading the files, refusing wrong ones, and never overwriting one.
+- That each gene gets the species that the map gives it, however either file spells that species.
+- What each ancestor is called, and that labels and parentheses around a single child never change a
+  count. test/labels.py compares short labels, and random trees, with a plain model.
 - That branches don't overlap, and nor do marks.
 - Writing the SVG and the table. test/picture.py reads random pictures back, and checks that:
   - every line stays inside its branch, and the solid ones form the gene tree;
