@@ -1,12 +1,13 @@
 # Notes
 
 ## Open questions about the spec
-- **Does a tab at the start or end of a map's line make it a line with tabs?** We take it that it
-  does, since that's how a spreadsheet writes an empty cell. So `h1 Human` and then a tab is a gene
-  with no species, and is refused. Such a tab used to be ignored.
-- **Can a support value have a sign?** We allow one only in an exponent, so `-1` is shown as a name.
+- **Is a gene ancestor's label such as `95/`, `/95` or `1.2.3` a support?** A species ancestor hides
+  these, but they aren't numbers joined by slashes. We take it that they give no support, so such a
+  branch is never weak.
 
 ## Rules that must always hold
+In rules 1 to 12, my gene tree is the rooted tree of pairs that the program chose.
+
 1. Every gene ancestor sits at the lowest species ancestor that covers its descendants.
 2. No history that explains my trees has fewer duplications, or fewer losses.
 3. Each gene that I sampled ends in its own species, once.
@@ -20,10 +21,14 @@
 11. Each gene ends in the species that the map gives it, whether either file spells that species with
     underscores or with spaces.
 12. The labels of species ancestors, and parentheses around a single child, never change a count.
+13. The chosen tree has each of my genes once, and every branch of my file that isn't weak.
+14. No allowed tree needs fewer duplications plus losses, and a tree of pairs that's already among the
+    best by that count, and then by duplications, is left as I wrote it.
+15. The picture, the table and `--tree` all show the same tree.
 
 ## Other rules that a user would notice
 - Species are drawn in the order in which they're written. Only gene lines are reordered, and a tie
-  keeps the gene tree's order.
+  keeps the chosen tree's order, as `--tree` writes it.
 - The family begins in the lowest branch that covers its genes, and species outside it count no losses.
 - Parentheses around a single child add no branch. A species ancestor with no name takes the nearest
   name from those that hold it alone. An ancestor that has a name keeps it, and so does a tip.
@@ -33,7 +38,8 @@
   quotes.
 - A map may repeat a line, but may not give a gene in the tree two species.
 - On a map's line with tabs, the gene and its species are the first two columns that aren't blank. A
-  column of underscores isn't blank. With no tab, all that follows the gene is the species.
+  column of underscores isn't blank. With no tab, all that follows the gene is the species. A tab at
+  either end of a line counts, so `h1 Human` and then a tab is a gene with no species.
 - A map's line ends in LF, CRLF or CR, and each counts as one line in a message. A line with a gene
   and no species is refused, even if the gene isn't in the tree.
 - Room for a name is worked out for Helvetica or Arial, which the picture asks the viewer to use.
@@ -41,10 +47,19 @@
 - In a species' name an underscore is a space, even in quotes, so it's dropped at the ends too. Two
   tips that are then alike are refused, and so is a tip whose name is only underscores.
 - Gene names are matched and shown as written, though a viewer shows a run of spaces as one. The
-  labels of gene ancestors aren't shown.
+  labels of gene ancestors aren't drawn, and `--tree` writes only those that are supports.
 - A species ancestor's label is a support value, and no name, if it has only digits, dots and slashes.
   So is one number or several joined by slashes, where each may have an exponent and then a `%`. A
-  number is digits with at most one dot.
+  number is digits with at most one dot. Only an exponent may have a sign, so `-1` is a name.
+- The N of `--min-support` is written like one such number, so `70%` is 70 and `+70` is refused.
+  Supports are compared as 64-bit floats, which keep about 15 digits.
+- A gene tree's top fork is its outermost one with two or more children, so `((a,b,c));` is unrooted.
+- If one branch has several labels, the first with the lowest support is the one that `--tree` writes,
+  and that gives the branch its place among equal supports.
+- In an unrooted tree, the other side of a tip's branch is that same branch. So it's in the file, has
+  no support and is never weak.
+- `--tree` quotes a name that has a space or one of `()[]':;,` in it. An underscore needs no quotes.
+- The legend's counts of duplications and speciations include the guessed ones.
 - The table and the hover text call an ancestor with no name "ancestor of A and B", after the first
   species on each side. One whose name is also another branch's there is "NAME (ancestor of A and B)",
   though it's still drawn as NAME. A tip's name never changes.
