@@ -1,4 +1,4 @@
-// genetrees SPECIES GENES MAP [-o FILE] [--table]
+// genetrees SPECIES GENES MAP [-o FILE] [--table | --tree]
 //
 // This is the only module that reads or writes anything.
 import cli
@@ -18,14 +18,16 @@ data Options {
   map: cli.File,      // a line for each gene, with its name and then its species
   out: cli.File?,     // save to this file, instead of printing
   as_table: Bool,     // write each branch's counts, instead of the picture
-}
+  as_tree: Bool,      // write the gene tree as Newick, instead of the picture
+} where not (as_table and as_tree), "--table and --tree can't be used together"
 
 Options is cli.Cli {
   species as "SPECIES",
   genes as "GENES",
   map as "MAP",
   out as "-o --out FILE",
-  as_table as "--table"
+  as_table as "--table",
+  as_tree as "--tree"
 }
 
 table Problem   | exit_code: u8 {
@@ -77,11 +79,13 @@ fn write_output(options: Options, output: Str) {
   }
 }
 
-fn run(options: Options) {
-  inferred = history.infer(read_family(options))
-  output = if options.as_table { ledger.as_table(inferred) } else { picture.draw(inferred) }
-  write_output(options, output)
+fn show(options: Options, family: Family) -> Text {
+  if options.as_tree { return newick.write(family.genes) }
+  inferred = history.infer(family)
+  if options.as_table { ledger.as_table(inferred) } else { picture.draw(inferred) }
 }
+
+fn run(options: Options) { write_output(options, show(options, read_family(options))) }
 
 fn main() -> u8 {
   options = cli.read<Options>("genetrees") catch e { return cli.report(e) }

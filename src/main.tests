@@ -236,3 +236,16 @@ test "the map may come from a spreadsheet" with scenarios {
       == refusal(1, "map: line 3: expected a gene and its species")
   })
 }
+
+test "the gene tree is printed or saved, but not with the table" with scenarios {
+  with_tool(() => {
+    write_file("genes", "((h1:0.1,'c1')80/95:0.2,m1)100;")
+    expect run_command("species genes map --tree")
+      == CommandResult { stdout: "((h1,c1)80/95,m1);\n" }
+    expect run_command("species genes map --tree -o out") == CommandResult {}
+    expect run_command("species genes map --tree -o genes").exit_code == 2
+    refused = run_command("species genes map --tree --table -o out")
+    expect refused.exit_code == 2 and refused.stderr.contains("can't be used together")
+    expect read_file("out") == "((h1,c1)80/95,m1);\n"
+  })
+}

@@ -1,8 +1,8 @@
 // What to call the nodes of a species tree.
+import ./support
 import ./tree { Tree }
 
 const support_characters = ascii_set("0123456789./")
-const exponent_marks = ascii_set("eE")
 
 // Returns a species' name as it's matched and shown. Newick writes a space as an underscore.
 pub fn of_species(written: Str) -> Text { written.replace("_", " ").trim() }
@@ -10,19 +10,7 @@ pub fn of_species(written: Str) -> Text { written.replace("_", " ").trim() }
 // Newick often puts a support value, such as 95%, 1e-05 or 0.9/87, where an ancestor's name would
 // be.
 pub fn is_support_value(text: Str) -> Bool {
-  text.bytes.all(byte => support_characters.has(byte)) or text.split('/').all(is_number)
-}
-
-// A number may have an exponent, and then a percent sign.
-fn is_number(text: Str) -> Bool {
-  (decimal, exponent) = text.trim_suffix("%").cut_in(exponent_marks)
-  if not is_digits(decimal.replace_first(".", "")) { return false }
-  power = exponent else return true
-  is_digits(power.strip_prefix("+") else power.trim_prefix("-"))
-}
-
-fn is_digits(text: Str) -> Bool {
-  not text.is_empty() and text.bytes.all(byte => byte.is_digit())
+  text.bytes.all(byte => support_characters.has(byte)) or text.split('/').all(support.is_number)
 }
 
 // Returns the name to show for a species, if it has one.

@@ -1,8 +1,9 @@
-// Reads a tree in the Newick format, such as `((Human:0.1,Mouse:0.3)Mammals,Chicken);`.
+// Reads and writes a tree in the Newick format, such as `((Human:0.1,Mouse:0.3)Mammals,Chicken);`.
 import scan
 import unicode
 import ./names
-import ./tree { Builder, Tree }
+import ./support
+import ./tree { Builder, Node, Tree }
 
 const name_enders = ascii_set("()[]':;, \t\r\n")
 
@@ -25,9 +26,12 @@ pub fn parse(text: Str, subject: Subject) -> Tree {
     while not open.is_empty() and input.eat_token(")") {
       name = read_ancestor(edit input, subject)
 
-      // Parentheses around a single child add no ancestor, but may name the child. A tip always has
-      // a name already.
-      if open.pop() == true { builder.join(name) } else { builder.name_if_unnamed(name) }
+      // Parentheses around a single child add no ancestor, but may label the child.
+      if open.pop() == true {
+        builder.join(name)
+      } else if takes_label(builder.last(), name, subject) {
+        builder.rename_last(name)
+      }
     }
 
     has_comma = open.last() else break
@@ -44,6 +48,12 @@ pub fn parse(text: Str, subject: Subject) -> Tree {
   if input.skip_to_token() is not none { fail input.error("expected nothing after the tree") }
 
   builder.finish()
+}
+
+// A tip always has a name already. A gene ancestor keeps the lowest support on its branch.
+fn takes_label(only_child: Node, label: Str, subject: Subject) -> Bool {
+  if only_child.name.is_empty() { return true }
+  subject is :genes and only_child.fork is not none and support.is_lower(label, only_child.name)
 }
 
 fn too_many_children(is_root: Bool) -> Str {
@@ -112,4 +122,33 @@ fn read_quoted(edit input: scan.Scanner) -> Text {
   }
 
   pieces.join("'")
+}
+
+// Returns a gene tree as one line, with its supports and no other labels.
+pub fn write(genes: Tree) -> Text {
+  var opening = List<Size>.filled(genes.size(), 0)
+  for node in genes.nodes {
+    if node.fork is not none { opening[node.first] += 1 }
+  }
+
+  var text = ""
+  for at, node in genes.nodes {
+    if genes.is_tip(at) {
+      if at > 0 { text.add(",") }
+      text.add("(".repeat(opening[at]) + quoted_if_needed(node.name))
+    } else {
+      text.add("){label_to_write(node)}")
+    }
+  }
+
+  text + ";\n"
+}
+
+fn label_to_write(ancestor: Node) -> Str {
+  has_support = ancestor.parent is not none and support.of_label(ancestor.name) is not none
+  if has_support { ancestor.name } else { "" }
+}
+
+fn quoted_if_needed(name: Str) -> Text {
+  if name.find_in(name_enders) is none { name } else { "'{name.replace("'", "''")}'" }
 }

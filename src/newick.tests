@@ -78,3 +78,26 @@ test "damaged text is refused, or read as a whole tree" (position: u8, new_byte:
   tree = parse(bytes.utf8_lossy(), each(Subject.all)) catch _ { return }
   expect tree.size() == 2 * tree.nodes.count(node => node.fork is none) - 1
 }
+
+fn rewritten(text: Str) -> Text { write(parse(text, :genes)) }
+
+test "a gene tree is written with its supports, and no lengths or other labels" {
+  expect rewritten("(((a:1,b)'80/95%':2,(c,d)cd)1e-3,e)100;") == "(((a,b)80/95%,(c,d))1e-3,e);\n"
+  expect rewritten("(95)10") == "95;\n"
+}
+
+test "parentheses around a single gene make one branch, with the lowest support" {
+  expect rewritten("(((((a,b)90)1/60)60.0)x,(((c,d)y)70));") == "((a,b)1/60,(c,d)70);\n"
+  expect rewritten("((95)10,(b)20);") == "(95,b);\n"
+}
+
+test "a name is quoted only if it has to be" {
+  expect rewritten("(('a_b','β|?'),('c d','it''s'));") == "((a_b,β|?),('c d','it''s'));\n"
+  mark = each("(", ")", "[", "]", ":", ";", ",")
+  expect rewritten("('a{mark}',b);") == "('a{mark}',b);\n"
+}
+
+test "any name that's written reads back the same" (name: Text) {
+  tree = parse("(a,'{name.replace("'", "''")}');", :genes) catch _ { return }
+  expect parse(write(tree), :genes) == tree
+}

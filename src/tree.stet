@@ -131,11 +131,10 @@ pub fn Builder.join(edit self, name: Str) {
   @nodes.push(Node { name, fork: Fork { upper, lower }, first: @nodes[upper].first })
 }
 
-// Gives the last subtree's root this name, unless it has one.
-pub fn Builder.name_if_unnamed(edit self, name: Str) {
-  edit root = @nodes[@nodes.size - 1]
-  if root.name.is_empty() { root.name = name }
-}
+// The root of the last subtree.
+pub fn Builder.last(self) -> read Node { @nodes[@nodes.size - 1] }
+
+pub fn Builder.rename_last(edit self, name: Str) { @nodes[@nodes.size - 1].name = name }
 
 // All the subtrees have to have been joined into one.
 pub fn Builder.finish(take self) -> Tree {

@@ -1,0 +1,34 @@
+// Reads support values, such as 95%, 1e-05 or 0.9/87.
+const exponent_marks = ascii_set("eE")
+
+// Returns the support that an ancestor's label gives its branch. Of several numbers, the last
+// counts.
+pub fn of_label(label: Str) -> F64? {
+  if not label.split('/').all(is_number) { return none }
+  number(try label.split('/').last())
+}
+
+// A percent sign doesn't scale the number. One that's too large for a float is above all others.
+pub fn number(text: Str) -> F64? {
+  if not is_number(text) { return none }
+  text.trim_suffix("%").to_float() else F64.infinity()
+}
+
+// Whether `label` gives a support, and `other` gives a higher one or none.
+pub fn is_lower(label: Str, other: Str) -> Bool {
+  value = of_label(label) else return false
+  other_value = of_label(other) else return true
+  value < other_value
+}
+
+// A number may have an exponent, and then a percent sign.
+pub fn is_number(text: Str) -> Bool {
+  (decimal, exponent) = text.trim_suffix("%").cut_in(exponent_marks)
+  if not is_digits(decimal.replace_first(".", "")) { return false }
+  power = exponent else return true
+  is_digits(power.strip_prefix("+") else power.trim_prefix("-"))
+}
+
+fn is_digits(text: Str) -> Bool {
+  not text.is_empty() and text.bytes.all(byte => byte.is_digit())
+}
