@@ -72,7 +72,7 @@ fn split_pair(line: Str) -> (Str, Str)? {
   (gene.trim(), (try species).trim())
 }
 
-fn tips_by_name(tree: Tree) -> Map<Text, Size> {
+pub fn tips_by_name(tree: Tree) -> Map<Text, Size> {
   var tips = Map<Text, Size>()
   for at, node in tree.nodes {
     if tree.is_tip(at) { tips[node.name] = at }

@@ -4,6 +4,7 @@
 import cli
 import io
 import system
+import ./choice
 import ./family { Family }
 import ./history
 import ./ledger
@@ -85,7 +86,10 @@ fn show(options: Options, family: Family) -> Text {
   if options.as_table { ledger.as_table(inferred) } else { picture.draw(inferred) }
 }
 
-fn run(options: Options) { write_output(options, show(options, read_family(options))) }
+fn run(options: Options) {
+  chosen = choice.choose(read_family(options))
+  write_output(options, show(options, chosen))
+}
 
 fn main() -> u8 {
   options = cli.read<Options>("genetrees") catch e { return cli.report(e) }

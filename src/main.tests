@@ -249,3 +249,30 @@ test "the gene tree is printed or saved, but not with the table" with scenarios 
     expect read_file("out") == "((h1,c1)80/95,m1);\n"
   })
 }
+
+const vertebrates = "(((Human,Mouse)Mammals,Chicken)Amniotes,Zebrafish)Vertebrates;\n"
+
+const vertebrate_map = "h\tHuman\nh1\tHuman\nh2\tHuman\nh3\tHuman\nh4\tHuman\n"
+  + "m\tMouse\nm1\tMouse\nm2\tMouse\nc\tChicken\nc1\tChicken\nc2\tChicken\n"
+  + "z\tZebrafish\nz 1\tZebrafish\n"
+
+fn run_on_vertebrates(genes: Str, options: Str) -> CommandResult {
+  write_file("species", vertebrates)
+  write_file("genes", genes)
+  write_file("map", vertebrate_map)
+  run_command("species genes map {options}")
+}
+
+test "a fork is resolved with the fewest events, and then the fewest duplications" with scenarios {
+  with_tool(() => {
+    expect run_on_vertebrates("((h1,h2,m,c1,c2),z);\n", "--table") == printed_table([
+      "Human|2|0|0|2",
+      "Mouse|2|0|1|1",
+      "Mammals|2|0|0|2",
+      "Chicken|2|0|0|2",
+      "Amniotes|1|1|0|2",
+      "Zebrafish|1|0|0|1",
+      "Vertebrates|1|0|0|1",
+    ])
+  })
+}

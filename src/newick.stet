@@ -11,11 +11,12 @@ const name_enders = ascii_set("()[]':;, \t\r\n")
 pub type Subject = species | genes
 
 // Branch lengths and [comments] are read and dropped. Every tip needs a name of its own.
+// A gene fork of three or more becomes pairs in its written order, with guessed ancestors.
 pub fn parse(text: Str, subject: Subject) -> Tree {
   var input = scan.new(text, scan.Comments { open: "[", close: "]" })
   var builder = Builder(), tip_names = Set<Text>()
 
-  // There's an item for each open parenthesis, which says whether its comma has been read.
+  // There's an item for each open parenthesis, which says whether it has had a comma.
   var open = List<Bool>()
 
   if input.skip_to_token() is none { fail input.error("expected a tree") }
@@ -39,7 +40,14 @@ pub fn parse(text: Str, subject: Subject) -> Tree {
       fail input.error("expected a comma or a closing parenthesis")
     }
 
-    if has_comma { fail input.error(too_many_children(is_root: open.size == 1)) }
+    if has_comma {
+      if subject is :species or open.size == 1 {
+        fail input.error(too_many_children(is_root: open.size == 1))
+      }
+
+      builder.guess()
+    }
+
     input.expect_token(",")
     open[open.size - 1] = true
   }
@@ -124,7 +132,7 @@ fn read_quoted(edit input: scan.Scanner) -> Text {
   pieces.join("'")
 }
 
-// Returns a gene tree as one line, with its supports and no other labels.
+// Returns a gene tree as one line, with its supports, a ? for each guess and no other labels.
 pub fn write(genes: Tree) -> Text {
   var opening = List<Size>.filled(genes.size(), 0)
   for node in genes.nodes {
@@ -145,6 +153,7 @@ pub fn write(genes: Tree) -> Text {
 }
 
 fn label_to_write(ancestor: Node) -> Str {
+  if ancestor.is_guessed { return "?" }
   has_support = ancestor.parent is not none and support.of_label(ancestor.name) is not none
   if has_support { ancestor.name } else { "" }
 }

@@ -61,8 +61,12 @@ test "a name can't have any control character in it" {
 test "a node with three children is refused" {
   expect reread("(a,b,c);")
     == "1:5 the root has more than two children, so root the tree or resolve it into pairs"
-  expect reread("((a,b,c),d);")
+  expect reread("((a,b,c),d);", :species)
     == "1:6 an ancestor has more than two children, so resolve it into pairs"
+}
+
+test "a larger gene fork is read as pairs with guessed ancestors" {
+  expect rewritten("(((a,b,(c,d)80,e)90)70,f);") == "((((a,b)?,(c,d)80)?,e)70,f);\n"
 }
 
 test "a deep tree doesn't overflow the stack" {

@@ -12,6 +12,7 @@ pub data Node {
   first: Size,  // Where this node's subtree starts in the list. That's always a tip.
   parent: Size? = none,
   depth: Size = 0,
+  is_guessed: Bool = false,  // Whether this is a gene ancestor that the file doesn't have.
 }
 
 pub type Tree { pub readonly nodes: List<Node> }
@@ -129,6 +130,12 @@ pub fn Builder.join(edit self, name: Str) {
   @nodes[upper].parent = @nodes.size
   @nodes[lower].parent = @nodes.size
   @nodes.push(Node { name, fork: Fork { upper, lower }, first: @nodes[upper].first })
+}
+
+// Gives the last two subtrees a parent that isn't in the file.
+pub fn Builder.guess(edit self) {
+  @join("")
+  @nodes[@nodes.size - 1].is_guessed = true
 }
 
 // The root of the last subtree.

@@ -1,0 +1,17 @@
+import ./newick
+import ./samples { family_of }
+
+fn labeled(file: Str, chosen: Str) -> Text? {
+  family = family_of("A;", file)
+  newick.write((try Branches(family).label(newick.parse(chosen, :genes))).genes)
+}
+
+test "a branch is found by its genes, in any order" {
+  expect labeled("((a1,(a2,a3)70,a4)90,a5);", "(a5,((a4,a1),(a3,a2)));")
+    == "(a5,((a4,a1)?,(a3,a2)70)90);\n"
+}
+
+test "a tree that lacks a gene or a branch is never returned" {
+  wrong = each("((a1,a3),(a2,a4));", "((a1,a2),a3);", "(((a1,a2),a4),a3);")
+  expect labeled("(((a1,a2),a3),a4);", wrong) is none
+}
