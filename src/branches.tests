@@ -3,7 +3,7 @@ import ./samples { family_of }
 
 fn labeled(file: Str, chosen: Str) -> Text? {
   family = family_of("A;", file)
-  newick.write((try Branches(family).label(newick.parse(chosen, :genes))).genes)
+  newick.write((try Branches(family, Rules {}).label(newick.parse(chosen, :genes))).genes)
 }
 
 test "a branch is found by its genes, in any order" {

@@ -3,8 +3,8 @@ import ./samples { family_of }
 
 const vertebrates = "(((H,M),C),Z);"
 
-fn chosen(genes: Str) -> Text {
-  newick.write(choose(family_of(vertebrates, genes)).genes).trim_suffix(";\n")
+fn chosen(genes: Str, rules: Rules = Rules {}) -> Text {
+  newick.write(choose(family_of(vertebrates, genes), rules).genes).trim_suffix(";\n")
 }
 
 test "a fork is resolved to fit the species, and its new ancestors are guesses" {
@@ -18,4 +18,32 @@ test "a rooted tree keeps its root, however badly that fits" {
 
 test "a tree of pairs is left as it's written" {
   expect chosen("((z,h)10,(c,m));") == "((z,h)10,(c,m))"
+}
+
+const below_70 = Rules { min_support: 70.0 }
+
+test "a branch is weak only if it has a support, and that's below the minimum" {
+  weak = each("69.9", "0", "99/40%", "1e-05")
+  expect chosen("(((h,c){weak},m),z);", below_70) == "(((h,m)?,c),z)"
+  firm = each("70", "40/70%", "7e1")
+  expect chosen("(((h,c){firm},m),z);", below_70) == "(((h,c){firm},m),z)"
+  expect chosen("(((h,c){each("", "x", "-1", "40/")},m),z);", below_70) == "(((h,c),m),z)"
+  expect chosen("(((h,c)0,m),z);") == "(((h,c)0,m),z)"
+}
+
+test "a single child's branch is as weak as its lowest support, but a tip's never is" {
+  expect chosen("((((h,c)90)10,m),z);", below_70) == "(((h,m)?,c),z)"
+  expect chosen("((((h)10,c)90,m),z)10;", below_70) == "(((h,c)90,m),z)"
+}
+
+test "a weak branch is kept if that costs nothing" {
+  expect chosen("(((h,m)10,c)20,z);", below_70) == "(((h,m)10,c)20,z)"
+  expect chosen("((h1,(h2,h3)10)20,h4);", below_70) == "((h1,(h2,h3)10)20,h4)"
+}
+
+test "of two weak branches that can't both be kept, the better supported or the earlier one is" {
+  // The third human needs a speciation to share, which leaves only one of these as it was.
+  expect chosen("(((h1,m1)20,(h2,m2)30,h3),c);", below_70) == "((((h1,h3)?,m1)?,(h2,m2)30),c)"
+  expect chosen("(((h1,m1)30,(h2,m2)20,h3),c);", below_70) == "(((h1,m1)30,((h2,h3)?,m2)?),c)"
+  expect chosen("(((h1,m1)20,(h2,m2)20.0,h3),c);", below_70) == "(((h1,m1)20,((h2,h3)?,m2)?),c)"
 }

@@ -1,25 +1,28 @@
-// genetrees SPECIES GENES MAP [-o FILE] [--table | --tree]
+// genetrees SPECIES GENES MAP [-o FILE] [--min-support N] [--table | --tree]
 //
 // This is the only module that reads or writes anything.
 import cli
 import io
 import system
+import ./branches { Rules }
 import ./choice
 import ./family { Family }
 import ./history
 import ./ledger
 import ./newick
 import ./picture
+import ./support
 import ./tree { Tree }
 
 // Draws a gene tree inside a species tree as SVG, with its duplications and losses.
 data Options {
-  species: cli.File,  // the species tree, in Newick format
-  genes: cli.File,    // the gene tree, in Newick format
-  map: cli.File,      // a line for each gene, with its name and then its species
-  out: cli.File?,     // save to this file, instead of printing
-  as_table: Bool,     // write each branch's counts, instead of the picture
-  as_tree: Bool,      // write the gene tree as Newick, instead of the picture
+  species: cli.File,         // the species tree, in Newick format
+  genes: cli.File,           // the gene tree, in Newick format
+  map: cli.File,             // a line for each gene, with its name and then its species
+  out: cli.File?,            // save to this file, instead of printing
+  min_support: MinSupport?,  // gene branches with less support than this may be given up
+  as_table: Bool,            // write each branch's counts, instead of the picture
+  as_tree: Bool,             // write the gene tree as Newick, instead of the picture
 } where not (as_table and as_tree), "--table and --tree can't be used together"
 
 Options is cli.Cli {
@@ -27,8 +30,21 @@ Options is cli.Cli {
   genes as "GENES",
   map as "MAP",
   out as "-o --out FILE",
+  min_support as "--min-support N",
   as_table as "--table",
   as_tree as "--tree"
+}
+
+// It's written as a support is, so it has no sign.
+data MinSupport { value: F64 }
+
+MinSupport is Shown {
+  fn text(self) -> Text { "{@value}" }
+}
+
+MinSupport is FromText {
+  misfit = "must be a number, zero or more"
+  fn read(text: Str) -> MinSupport? { MinSupport { value: try support.number(text) } }
 }
 
 table Problem   | exit_code: u8 {
@@ -87,7 +103,8 @@ fn show(options: Options, family: Family) -> Text {
 }
 
 fn run(options: Options) {
-  chosen = choice.choose(read_family(options))
+  rules = Rules { min_support: options.min_support?.value else 0.0 }
+  chosen = choice.choose(read_family(options), rules)
   write_output(options, show(options, chosen))
 }
 

@@ -276,3 +276,31 @@ test "a fork is resolved with the fewest events, and then the fewest duplication
     ])
   })
 }
+
+fn printed_tree(line: Str) -> CommandResult { CommandResult { stdout: "{line}\n" } }
+
+test "weak branches are given up if that saves events, and the best supported are kept"
+    with scenarios {
+  with_tool(() => {
+    options = "--min-support 70 --tree"
+    expect run_on_vertebrates("((((h1,c1)99/40,m1)65,((h2,c2)70%,m2)30)50,z);\n", options)
+      == printed_tree("((((h1,(m1,m2)?)?,c1)?,(h2,c2)70%)50,z);")
+    expect run_on_vertebrates("((((h1,m1)30,h2)20,(h3,m2)10)60,c);\n", options)
+      == printed_tree("(((h1,m1)30,((h2,h3)?,m2)?)60,c);")
+  })
+}
+
+test "the minimum support has to be a number, zero or more" with scenarios {
+  with_tool(() => {
+    for good in ["0", "0.95", ".5", "1e-3", "70%"] {
+      expect run_command("species genes map --table --min-support {good}")
+        == CommandResult { stdout: table_text }
+    }
+
+    for bad in ["-1", "-0.5", "x", "nan", "inf", "80/95", "1.2.3", ""] {
+      refused = run_command("species genes map --min-support={bad}")
+      expect refused.exit_code == 2 and refused.stdout == ""
+      expect refused.stderr.contains("must be a number, zero or more")
+    }
+  })
+}

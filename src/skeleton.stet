@@ -9,7 +9,7 @@ import ./tree { Builder, Fork, Tree }
 // A kept branch, seen from a fork at one end. `home` covers the genes that it leads to.
 pub data Arm { branch: Size, home: Size }
 
-pub type Skeleton { family: read Family, is_kept: List<Bool>, home_below: List<Size> }
+pub type Skeleton { family: read Family, is_kept: List<Bool>, pub readonly home_below: List<Size> }
 
 pub fn Skeleton.new(family: Family, take is_kept: List<Bool>) -> Skeleton {
   var home_below = List<Size>()
@@ -21,6 +21,15 @@ pub fn Skeleton.new(family: Family, take is_kept: List<Bool>) -> Skeleton {
   }
 
   Skeleton { family, is_kept, home_below }
+}
+
+pub fn Skeleton.set_kept(edit self, branch: Size, is_kept: Bool) { @is_kept[branch] = is_kept }
+
+// The highest ancestor in the same fork as this one.
+pub fn Skeleton.top_of(self, ancestor: Size) -> Size {
+  var top = ancestor
+  while not @is_kept[top] and @family.genes.nodes[top].parent is some(parent) { top = parent }
+  top
 }
 
 // The nearest kept branches below an ancestor, in their written order.
