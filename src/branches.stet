@@ -4,10 +4,10 @@
 // labels and the guesses that are shown are true of the chosen tree, whatever the search did.
 import ./family { Family, tips_by_name }
 import ./support
-import ./tree { Builder, Node, Tree }
+import ./tree { Builder, Fork, Node, Tree }
 
-// What the user allows. No support is below 0, so by default no branch is weak.
-pub data Rules { min_support: F64 = 0.0 }
+// What the command line allows. No support is below 0, so by default no branch is weak.
+pub data Rules { is_unrooted: Bool = false, min_support: F64 = 0.0 }
 
 // Returns the support of the branch above a node, if that makes it weak.
 pub fn Rules.weak_support(self, node: Node) -> F64? {
@@ -28,8 +28,9 @@ fn Group.joined(self, other: Group) -> Group {
   }
 }
 
-// Returns the group below each node. `in_file` gives each tip's node in the file.
-fn groups_of(tree: Tree, in_file: fn(Size) -> Size) -> List<Group> {
+// Returns the group that each node's branch sets apart. `in_file` gives each tip's node in the
+// file. With no root, a branch goes by its side that lacks the file's first gene.
+fn groups_of(tree: Tree, is_unrooted: Bool, in_file: fn(Size) -> Size) -> List<Group> {
   var groups = List<Group>()
   for at, node in tree.nodes {
     groups.push(match node.fork {
@@ -38,19 +39,65 @@ fn groups_of(tree: Tree, in_file: fn(Size) -> Size) -> List<Group> {
     })
   }
 
+  var node = tree.root()
+  while is_unrooted and tree.nodes[node].fork is some(Fork { upper, lower }) {
+    (child, sibling) = if groups[upper].first == 0 { (upper, lower) } else { (lower, upper) }
+    groups[child] = if node == tree.root() {
+      groups[sibling]
+    } else {
+      groups[sibling].joined(groups[node])
+    }
+
+    node = child
+  }
+
   groups
 }
 
+// The children of the file's top fork, if it has just two.
+fn top_pair(genes: Tree) -> Fork? {
+  pair = try genes.nodes[genes.root()].fork
+  if genes.nodes[pair.upper].is_guessed { none } else { pair }
+}
+
+// Of the two sides of an unrooted tree's top pair, says whether the later one stands for the
+// branch.
+fn replaces(later: Node, earlier: Node) -> Bool {
+  earlier.fork is not none and (later.fork is none or support.is_lower(later.name, earlier.name))
+}
+
 // `by_group` has each branch of the file, as the node whose label it has.
-pub type Branches { file: read Family, rules: Rules, by_group: Map<Group, Size> }
+pub type Branches {
+  file: read Family,
+  rules: Rules,
+  pub readonly is_unrooted: Bool,
+  by_group: Map<Group, Size>,
+  written_root: Group?,  // What the top pair's first branch sets apart.
+}
 
 pub fn Branches.new(file: Family, rules: Rules) -> Branches {
+  require file.genes.size() > 3
+
+  nodes = file.genes.nodes
+  is_unrooted = rules.is_unrooted or top_pair(file.genes) is none
+  groups = groups_of(file.genes, is_unrooted, tip => tip)
   var by_group = Map<Group, Size>()
-  for at, group in groups_of(file.genes, tip => tip) {
-    if not file.genes.nodes[at].is_guessed { by_group[group] = at }
+  for at, group in groups {
+    if nodes[at].is_guessed { continue }
+    edit branch = by_group.get_or_insert(group, at)
+    if replaces(nodes[at], nodes[branch]) { branch = at }
   }
 
-  Branches { file, rules, by_group }
+  written_root = top_pair(file.genes).map(pair => groups[pair.upper])
+  Branches { file, rules, is_unrooted, by_group, written_root }
+}
+
+// The side of an unrooted tree's top pair that doesn't stand for their branch. Keeping it too makes
+// the written root a fork by itself.
+pub fn Branches.spare_side(self) -> Size? {
+  pair = try top_pair(@file.genes)
+  if not @is_unrooted { return none }
+  if @by_group[try @written_root] == pair.upper { pair.lower } else { pair.upper }
 }
 
 // Says for each node whether every allowed tree has the branch above it.
@@ -77,23 +124,30 @@ pub fn Branches.weak(self) -> List<Size> {
 pub fn Branches.label(self, chosen: Tree) -> Family? {
   genes = @file.genes
   tips = tips_by_name(genes)
-  groups = groups_of(chosen, tip => tips[chosen.nodes[tip].name])
+  if chosen.size() != genes.size() or tips_by_name(chosen).size != tips.size { return none }
+  groups = groups_of(chosen, @is_unrooted, tip => tips[chosen.nodes[tip].name])
 
   var builder = Builder(), homes = List<Size?>(), is_missing = @required()
   for at, node in chosen.nodes {
     branch = @by_group.get(groups[at])
     if branch is some(found) { is_missing[found] = false }
-    if chosen.is_tip(at) {
+    pair = node.fork else {
       builder.add_tip(node.name)
       homes.push(@file.homes[tips[node.name]])
-    } else {
-      if branch is some(found) { builder.join(genes.nodes[found].name) } else { builder.guess() }
-      homes.push(none)
+      continue
     }
+
+    is_new_root = @is_unrooted and at == chosen.root() and @written_root != groups[pair.upper]
+    if branch is some(found) and not is_new_root {
+      // With no root, an ancestor may be on the far side of a tip's branch, which has no label.
+      builder.join(if genes.is_tip(found) { "" } else { genes.nodes[found].name })
+    } else {
+      builder.guess()
+    }
+
+    homes.push(none)
   }
 
-  // Each gene's branch is required, so a tree of the same size has each gene once.
-  if is_missing.has(true) or chosen.size() != genes.size() { return none }
-
+  if is_missing.has(true) { return none }
   Family { species: @file.species, genes: builder.finish(), homes }
 }

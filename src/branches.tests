@@ -15,3 +15,12 @@ test "a tree that lacks a gene or a branch is never returned" {
   wrong = each("((a1,a3),(a2,a4));", "((a1,a2),a3);", "(((a1,a2),a4),a3);")
   expect labeled("(((a1,a2),a3),a4);", wrong) is none
 }
+
+test "with no root, a branch is found from either side, and a tip's name isn't its support" {
+  genes = newick.parse("(1,2,(3,4)80);", :genes)
+  family = Family(newick.parse("A;", :species), genes, "1 A\n2 A\n3 A\n4 A")
+  written = Branches(family, Rules {})
+  labeled = written.label(newick.parse("(4,(3,(2,1)));", :genes)) else panic("it's allowed")
+  expect newick.write(labeled.genes) == "(4,(3,(2,1)80))?;\n"
+  expect written.label(newick.parse("(4,(2,(3,1)));", :genes)) is none
+}

@@ -47,3 +47,31 @@ test "of two weak branches that can't both be kept, the better supported or the 
   expect chosen("(((h1,m1)30,(h2,m2)20,h3),c);", below_70) == "(((h1,m1)30,((h2,h3)?,m2)?),c)"
   expect chosen("(((h1,m1)20,(h2,m2)20.0,h3),c);", below_70) == "(((h1,m1)20,((h2,h3)?,m2)?),c)"
 }
+
+const unrooted = Rules { is_unrooted: true }
+
+test "a top fork of three or more is unrooted, even inside a single child's parentheses" {
+  expect chosen(each("(h,m,(c,z)90);", "((h,m,(c,z)90)10)20;")) == "(((h,m)90,c),z)?"
+  expect chosen("(h,z,m);") == "((h,m),z)?"
+}
+
+test "the root may go inside a fork" {
+  expect chosen("(h1,c1,(h2,m2)80,(c2,c3)90);").ends_with("?)?")
+}
+
+test "a top pair is one branch, whose lowest support is on both sides of a root that cuts it" {
+  expect chosen("((h1,m1)90,(h2,m2)60);", unrooted) == "((h1,m1)60,(h2,m2)60)"
+  expect chosen("((h1,m1)60,(h2,m2)60.0);", unrooted) == "((h1,m1)60,(h2,m2)60)"
+  expect chosen("((h1,m1)x,(h2,m2)60);", unrooted) == "((h1,m1)60,(h2,m2)60)"
+  expect chosen("(h1,m1,(h2,m2)80);") == "((h1,m1)80,(h2,m2)80)?"
+}
+
+test "a top pair's branch can be weak, unless it's a tip's" {
+  rules = Rules { is_unrooted: true, min_support: 70.0 }
+  expect chosen("((h,c)90,(m,z)10);", rules) == "(((h,m)?,c),z)?"
+  expect chosen("(((h,m)80,c)10,z);", rules) == "(((h,m)80,c),z)"
+}
+
+test "one gene or two make only one tree" {
+  expect chosen("h;", unrooted) == "h" and chosen("(z,h)10;", unrooted) == "(z,h)"
+}

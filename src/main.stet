@@ -1,4 +1,4 @@
-// genetrees SPECIES GENES MAP [-o FILE] [--min-support N] [--table | --tree]
+// genetrees SPECIES GENES MAP [-o FILE] [--unrooted] [--min-support N] [--table | --tree]
 //
 // This is the only module that reads or writes anything.
 import cli
@@ -20,6 +20,7 @@ data Options {
   genes: cli.File,           // the gene tree, in Newick format
   map: cli.File,             // a line for each gene, with its name and then its species
   out: cli.File?,            // save to this file, instead of printing
+  unrooted: Bool,            // choose the gene tree's root, even if its top fork is a pair
   min_support: MinSupport?,  // gene branches with less support than this may be given up
   as_table: Bool,            // write each branch's counts, instead of the picture
   as_tree: Bool,             // write the gene tree as Newick, instead of the picture
@@ -103,7 +104,7 @@ fn show(options: Options, family: Family) -> Text {
 }
 
 fn run(options: Options) {
-  rules = Rules { min_support: options.min_support?.value else 0.0 }
+  rules = Rules { is_unrooted: options.unrooted, min_support: options.min_support?.value else 0.0 }
   chosen = choice.choose(read_family(options), rules)
   write_output(options, show(options, chosen))
 }

@@ -304,3 +304,33 @@ test "the minimum support has to be a number, zero or more" with scenarios {
     }
   })
 }
+
+test "an unrooted tree gets the best root, and each support stays with its branch" with scenarios {
+  with_tool(() => {
+    genes = "(h1:0.02,m1:0.05,(c1:0.1,(z:0.4,((h2:0.03,m2:0.06)99/100:0.1,c2:0.1)88/91:0.2)"
+      + "75/82:0.2)96/98:0.1);\n"
+    expect run_on_vertebrates(genes, "--tree")
+      == printed_tree("((((h1,m1)96/98,c1)75/82,((h2,m2)99/100,c2)88/91),z)?;")
+    expect run_on_vertebrates("((h,m)90,((c,'z 1')60)85)100;\n", "--unrooted --tree")
+      == printed_tree("(((h,m)60,c),'z 1')?;")
+    expect run_on_vertebrates("(z,c,m,h);\n", "--tree") == printed_tree("(z,(c,(m,h)?))?;")
+  })
+}
+
+test "an unrooted tree that's among the best is left as it's written" with scenarios {
+  with_tool(() => {
+    expect run_on_vertebrates("(h1,(h2,(h3,h4)10)20);\n", "--unrooted --min-support 50 --tree")
+      == printed_tree("(h1,(h2,(h3,h4)10));")
+  })
+}
+
+test "a species fork of three is still refused" with scenarios {
+  with_tool(() => {
+    write_file("species", "(Human,Mouse,Chicken);\n")
+    write_file("genes", "(h,m,c);\n")
+    write_file("map", "h\tHuman\nm\tMouse\nc\tChicken\n")
+    reason = "the root has more than two children, so root the tree or resolve it into pairs"
+    expect run_command("species genes map --unrooted --table")
+      == refusal(1, "species: line 1, column 13: {reason}")
+  })
+}

@@ -41,9 +41,7 @@ pub fn parse(text: Str, subject: Subject) -> Tree {
     }
 
     if has_comma {
-      if subject is :species or open.size == 1 {
-        fail input.error(too_many_children(is_root: open.size == 1))
-      }
+      if subject is :species { fail input.error(too_many_children(is_root: open.size == 1)) }
 
       builder.guess()
     }

@@ -58,8 +58,8 @@ test "a name can't have any control character in it" {
   expect reread("(a,b)'c{control}';") == "1:6 this name has a control character in it"
 }
 
-test "a node with three children is refused" {
-  expect reread("(a,b,c);")
+test "a species with three children is refused" {
+  expect reread("(a,b,c);", :species)
     == "1:5 the root has more than two children, so root the tree or resolve it into pairs"
   expect reread("((a,b,c),d);", :species)
     == "1:6 an ancestor has more than two children, so resolve it into pairs"

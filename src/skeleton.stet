@@ -6,10 +6,15 @@ import ./family { Family }
 import ./forks { Child, shared_home }
 import ./tree { Builder, Fork, Tree }
 
-// A kept branch, seen from a fork at one end. `home` covers the genes that it leads to.
-pub data Arm { branch: Size, home: Size }
+// A kept branch, seen from the fork at one end. `home` covers the genes that it leads to.
+pub data Arm { branch: Size, is_up: Bool, home: Size }
 
-pub type Skeleton { family: read Family, is_kept: List<Bool>, pub readonly home_below: List<Size> }
+pub type Skeleton {
+  pub readonly family: read Family,
+  pub readonly is_kept: List<Bool>,
+  home_below: List<Size>,
+  home_outside: List<Size>,  // For the genes that aren't below each node. The root's is unused.
+}
 
 pub fn Skeleton.new(family: Family, take is_kept: List<Bool>) -> Skeleton {
   var home_below = List<Size>()
@@ -20,24 +25,33 @@ pub fn Skeleton.new(family: Family, take is_kept: List<Bool>) -> Skeleton {
     })
   }
 
-  Skeleton { family, is_kept, home_below }
+  var home_outside = copy home_below
+  for at, node in reverse family.genes.nodes {
+    pair = node.fork else continue
+    for (child, sibling) in [(pair.upper, pair.lower), (pair.lower, pair.upper)] {
+      home_outside[child] = if node.parent is none {
+        home_below[sibling]
+      } else {
+        shared_home(family.species, home_outside[at], home_below[sibling])
+      }
+    }
+  }
+
+  Skeleton { family, is_kept, home_below, home_outside }
+}
+
+pub fn Skeleton.arm(self, branch: Size, is_up: Bool) -> Arm {
+  Arm { branch, is_up, home: if is_up { @home_outside[branch] } else { @home_below[branch] } }
 }
 
 pub fn Skeleton.set_kept(edit self, branch: Size, is_kept: Bool) { @is_kept[branch] = is_kept }
-
-// The highest ancestor in the same fork as this one.
-pub fn Skeleton.top_of(self, ancestor: Size) -> Size {
-  var top = ancestor
-  while not @is_kept[top] and @family.genes.nodes[top].parent is some(parent) { top = parent }
-  top
-}
 
 // The nearest kept branches below an ancestor, in their written order.
 pub fn Skeleton.arms_below(self, ancestor: Size) -> List<Arm> {
   var arms = List<Arm>(), pending: List<Size> = [ancestor]
   while pending.pop() is some(node) {
     if node != ancestor and @is_kept[node] {
-      arms.push(Arm { branch: node, home: @home_below[node] })
+      arms.push(@arm(node, is_up: false))
     } else {
       pair = @family.genes.nodes[node].fork else panic("a tip's branch is kept")
       pending.extend([pair.lower, pair.upper])
@@ -47,15 +61,33 @@ pub fn Skeleton.arms_below(self, ancestor: Size) -> List<Arm> {
   arms
 }
 
-// Returns the best tree of pairs that has the kept branches. Its ancestors have no labels.
-pub fn Skeleton.resolve(self) -> Tree {
+// The arms of an ancestor's fork, in the order of their branches, so that any that goes up is last.
+pub fn Skeleton.arms_of(self, ancestor: Size) -> List<Arm> {
+  var top = ancestor
+  while not @is_kept[top] and @family.genes.nodes[top].parent is some(parent) { top = parent }
+
+  var arms = @arms_below(top)
+  if top != @family.genes.root() { arms.push(@arm(top, is_up: true)) }
+  arms
+}
+
+// The other arms of the fork that an arm leads to.
+pub fn Skeleton.arms_beyond(self, arm: Arm) -> List<Arm> {
+  if not arm.is_up { return @arms_below(arm.branch) }
+  parent = @family.genes.nodes[arm.branch].parent else panic("no arm goes up from the root")
+  @arms_of(parent).filter(other => other.branch != arm.branch)
+}
+
+// Returns the best tree of pairs that has the kept branches, and whose root is in the same fork as
+// the ancestor `root`, or on one of that fork's arms. Its ancestors have no labels.
+pub fn Skeleton.resolve(self, root: Size) -> Tree {
   genes = @family.genes
 
   // Each fork is listed after the one that leads to it, with the branch between them.
-  var found: List<(Size, List<Arm>)> = [(genes.root(), @arms_below(genes.root()))], done = 0
+  var found: List<(Size, List<Arm>)> = [(genes.root(), @arms_of(root))], done = 0
   while done < found.size {
     for arm in copy found[done].1 {
-      if not genes.is_tip(arm.branch) { found.push((arm.branch, @arms_below(arm.branch))) }
+      if not genes.is_tip(arm.branch) { found.push((arm.branch, @arms_beyond(arm))) }
     }
 
     done += 1
