@@ -3,6 +3,7 @@
 // Styles are attributes and not a style sheet, since drawing programs keep those more reliably.
 import markup
 import ./colors
+import ./guesses
 import ./history { History }
 import ./layout { Layout, is_layout_of }
 import ./ledger { Account }
@@ -22,9 +23,10 @@ pub fn draw(history: History) -> Text {
   genes = history.family.genes.nodes.filter(node => node.fork is none).map(node => node.name)
   species_left = placed.width + widest(genes, gene_size) + 3 * label_gap
   species_names = tree.nodes.filter(node => node.fork is none).map(node => node.name)
-  key = legend.draw(history, top: placed.height)
+  is_guess = guesses.of_events(history)
+  key = legend.draw(history, is_guess, top: placed.height)
   width = max(species_left + widest(species_names, species_size), key.width) + 2 * margin
-  height = placed.height + legend.height + 2 * margin
+  height = placed.height + key.height + 2 * margin
 
   svg: Html = """
     <svg xmlns="http://www.w3.org/2000/svg" width="{width}" height="{height}" viewBox="0 0 {width} {height}" font-family="Helvetica, Arial, sans-serif" fill="{ink}">
@@ -35,7 +37,7 @@ pub fn draw(history: History) -> Text {
     <g id="lines" fill="none" stroke-linejoin="round" stroke-linecap="round">
     {draw_lines(history, placed, line_colors)}</g>
     <g id="events">
-    {draw_events(history, placed, line_colors)}</g>
+    {draw_events(history, placed, line_colors, is_guess)}</g>
     <g id="gene-names" font-size="{gene_size}">
     {draw_gene_names(history, placed, line_colors)}</g>
     <g id="species-names">
@@ -99,7 +101,12 @@ fn draw_lines(history: History, placed: Layout, line_colors: [Text]) -> List<Htm
   lost + surviving
 }
 
-fn draw_events(history: History, placed: Layout, line_colors: [Text]) -> List<Html> {
+fn draw_events(
+  history: History,
+  placed: Layout,
+  line_colors: [Text],
+  is_guess: [Bool],
+) -> List<Html> {
   var drawn: List<Html> = [marks.draw(:origin, routes.start_of_family(history, placed), ink)]
   for at, event in history.events {
     mark: marks.Mark = match event.kind {
@@ -109,7 +116,11 @@ fn draw_events(history: History, placed: Layout, line_colors: [Text]) -> List<Ht
       :speciation(_) => :speciation
     }
 
-    drawn.push(marks.draw(mark, placed.points[at], line_colors[at]))
+    if is_guess[at] {
+      drawn.push(marks.draw_guess(mark, placed.points[at], line_colors[at]))
+    } else {
+      drawn.push(marks.draw(mark, placed.points[at], line_colors[at]))
+    }
   }
 
   drawn

@@ -1,3 +1,5 @@
+import ./branches { Rules }
+import ./choice { choose }
 import ./family { Family }
 import ./history { infer }
 import ./newick
@@ -49,4 +51,16 @@ test "the legend counts each kind of event" {
   for caption in ["1 duplication", "3 losses", "4 speciations", "3 sampled genes"] {
     expect layer(svg, "legend").contains(">{caption}<")
   }
+}
+
+test "guessed ancestors are marked, and the legend counts them if there are any" {
+  species = "((A,B),C);"
+  svg = draw(infer(choose(family_of(species, "(a1,a2,b,c);"), Rules {})))
+  expect layer(svg, "events").count(`height="11"`) == 1
+    and layer(svg, "events").count(`r="5.5"`) == 1
+  expect layer(svg, "legend").contains(">2 guessed ancestors (1 duplication, 1 speciation): not in")
+
+  plain = draw(infer(family_of(species, "((a,b),c);")))
+  expect not plain.contains("guessed")
+  expect draw(infer(choose(family_of(species, "((a,b),c);"), Rules { is_unrooted: true }))) == plain
 }

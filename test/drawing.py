@@ -17,20 +17,25 @@ def newick(tree):
     return tree if isinstance(tree, str) else "(%s,%s)" % tuple(map(newick, tree))
 
 
-def draw(species, genes, homes):
+def draw(species, genes, homes, options=()):
     """Takes two trees in Newick format and each gene's species, and returns the SVG's root."""
     gene_map = "".join("%s\t%s\n" % pair for pair in homes.items())
     inputs = {"species": species, "genes": genes, "map": gene_map}
     for name, text in inputs.items():
         with open(name, "w", encoding="utf-8") as file:
             file.write(text)
-    return ElementTree.fromstring(subprocess.check_output([os.environ["PROGRAM"], *inputs]))
+    return ElementTree.fromstring(run_again(options))
 
 
-def last_rows():
+def run_again(options):
+    """Returns what the program prints for the family that was drawn last."""
+    command = [os.environ["PROGRAM"], "species", "genes", "map", *options]
+    return subprocess.check_output(command, encoding="utf-8")
+
+
+def last_rows(options=()):
     """Returns what --table says of the family that was drawn last, as each branch's name and counts."""
-    command = [os.environ["PROGRAM"], "species", "genes", "map", "--table"]
-    rows = [line.split("\t") for line in subprocess.check_output(command, text=True).splitlines()]
+    rows = [line.split("\t") for line in run_again(["--table", *options]).splitlines()]
     return [(name, list(map(int, counts))) for name, *counts in rows[1:]]
 
 

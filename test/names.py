@@ -114,3 +114,8 @@ for seed in range(60):
     living = [name_species() for _ in range(random.randint(1, 10))]
     homes = {name_gene(): random.choice(living) for _ in range(random.randint(1, 15))}
     try_family(random_tree(living), random_tree(list(homes)), homes, namer())
+
+# The legend's row for guesses is wider than a small tree.
+print("guesses")
+check(draw("(A,B)R", "(a1,a2,b1,b2)", {"a1": "A", "a2": "A", "b1": "B", "b2": "B"}),
+      ["a1", "a2", "b1", "b2"], ["A", "B", "R"])

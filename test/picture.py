@@ -4,8 +4,9 @@ import itertools
 import random
 from collections import Counter
 
+from choosing import Model, file_text, genes_in, random_file, read_pairs, subtrees
 from drawing import (Branch, bounds, draw, last_rows, layers_of, newick, numbers, overlap,
-                     points_along, random_tree)
+                     points_along, random_tree, run_again)
 
 LOOKS = {"origin": "triangle", "duplication": "square", "speciation": "ring", "gene": "dot",
          "loss": "cross"}
@@ -78,8 +79,23 @@ def check_crossings(lines, marks, branch_at, children, genes_below):
             assert drawn <= min(map(crossings_with, itertools.combinations(duplications, count)))
 
 
+def is_guess(mark):
+    return len(mark) == 2
+
+
+def look_of_guess(mark):
+    """A guess is a square or a ring that's yellow inside, with a dark sign on that."""
+    outline, sign = mark
+    red, green, blue = bytes.fromhex(outline.get("fill")[1:])
+    assert min(red, green) > 200 and blue < 128
+    assert lightness(mark.get("stroke")) < 128 and lightness(sign.get("stroke")) < 128
+    return {"rect": "square", "circle": "ring"}[outline.tag.split("}")[1]]
+
+
 def look_of(mark):
     """Says what a reader sees, since a mark's class doesn't show."""
+    if is_guess(mark):
+        return look_of_guess(mark)
     [shape] = mark
     assert mark.get("fill") == mark.get("stroke") and lightness(mark.get("fill")) < 128
     kind = shape.tag.split("}")[1]
@@ -99,7 +115,7 @@ def lightness(color):
 
 def check_looks(layers):
     # The legend has a mark and then its caption, for each kind of event.
-    keys = list(layers["legend"])
+    keys, guess_keys = layers["legend"][:10], layers["legend"][10:]
     for mark in list(layers["events"]) + keys[::2]:
         assert look_of(mark) == LOOKS[mark.get("class")]
     drawn = Counter(mark.get("class") for mark in layers["events"])
@@ -108,6 +124,14 @@ def check_looks(layers):
         kind = mark.get("class")
         if kind != "origin":
             assert kind in caption.text and numbers(caption.text) == [drawn[kind]]
+
+    # If there are guesses, it then has their two marks and one caption.
+    guessed = Counter(mark.get("class") for mark in layers["events"] if is_guess(mark))
+    assert bool(guess_keys) == bool(guessed)
+    if guessed:
+        *guess_marks, caption = guess_keys
+        assert list(map(look_of_guess, guess_marks)) == ["square", "ring"] and "guessed" in caption.text
+        assert numbers(caption.text) == [guessed.total(), guessed["duplication"], guessed["speciation"]]
 
     # SVG paints in order, so a layer hides those before it.
     order = [name for name in layers if name in ("branches", "lines", "events")]
@@ -119,7 +143,7 @@ def tips(tree):
     return [tree] if isinstance(tree, str) else [tip for child in tree for tip in tips(child)]
 
 
-def check(svg, gene_tree, homes):
+def check(svg, gene_tree, homes, options=(), guessed=()):
     layers = layers_of(svg)
     branches = [Branch(path) for path in layers["branches"]]
     marks = {tuple(numbers(mark.get("transform"))): mark.get("class") for mark in layers["events"]}
@@ -151,7 +175,7 @@ def check(svg, gene_tree, homes):
         leaving = tally["speciation"] + tally["gene"]
         assert leaving == tally["entering"] + tally["duplication"] - tally["loss"]
         assert branch.counts == [tally["entering"], tally["duplication"], tally["loss"], leaving]
-    assert dict(last_rows()) == {branch.name: branch.counts for branch in branches}
+    assert dict(last_rows(options)) == {branch.name: branch.counts for branch in branches}
 
     # A branch that no line enters is paler than any that one does.
     for empty, entered in itertools.product(branches, branches):
@@ -181,6 +205,11 @@ def check(svg, gene_tree, homes):
     [origin] = [point for point, mark in marks.items() if mark == "origin"]
     assert sorted_tree(survivors(origin)) == sorted_tree(gene_tree)
 
+    # Just the guessed ancestors look like guesses, and not the forks on the way to them.
+    guesses = [point for point, mark in zip(marks, layers["events"]) if is_guess(mark)]
+    assert all(marks[copy] != "loss" for point in guesses for copy in children[point])
+    assert Counter(frozenset(tips(survivors(point))) for point in guesses) == Counter(map(genes_in, guessed))
+
     written = tips(gene_tree)
     check_crossings(lines, marks, branch_at, children,
                     genes_below=lambda point: sorted(map(written.index, tips(survivors(point)))))
@@ -195,3 +224,18 @@ for seed in range(155):
     homes = {"g%d" % number: random.choice(species) for number in range(gene_count)}
     gene_tree = random_tree(list(homes))
     check(draw(newick(random_tree(species)), newick(gene_tree), homes), gene_tree, homes)
+
+# Where the tree has to be chosen, the picture and the table show the one that --tree writes.
+for seed in range(100):
+    print("chosen, seed", seed)
+    random.seed(seed)
+    species = ["S%d" % number for number in range(random.randint(1, 8))]
+    homes = {"g%d" % number: random.choice(species) for number in range(random.randint(1, 16))}
+    species_tree, file = random_tree(species), random_file(list(homes), fork_chance=0.3)
+    unrooted, min_support = random.random() < 0.5, random.choice([0, 35])
+    options = ["--unrooted"] * unrooted + ["--min-support", str(min_support)]
+    svg = draw(newick(species_tree), file_text(file), homes, options)
+    chosen = read_pairs(run_again(["--tree", *options]))
+    model = Model(species_tree, file, homes, unrooted, min_support)
+    guessed = [tree for tree in subtrees(chosen) if not isinstance(tree, str) and model.is_guessed(tree)]
+    check(svg, chosen, homes, options, guessed)
