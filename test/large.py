@@ -1,7 +1,10 @@
 #!/usr/bin/env python3
 """Runs $PROGRAM on trees that are huge, deep or full of losses, whose answers are known."""
 import os
+import random
 import subprocess
+
+from drawing import newick, random_tree
 
 
 def ladder(tips):
@@ -13,24 +16,25 @@ def balanced(tips):
     return "(%s,%s)" % (balanced(tips[:half]), balanced(tips[half:])) if half else tips[0]
 
 
-def run(*options):
+def run(*options, seconds=60):
     command = [os.environ["PROGRAM"], "species", "genes", "map", *options]
-    return subprocess.run(command, check=True, stdout=subprocess.PIPE, timeout=60).stdout
+    return subprocess.run(command, check=True, stdout=subprocess.PIPE, timeout=seconds).stdout
 
 
-def check(species_tree, gene_tree, homes, duplications, losses):
+def check(species_tree, gene_tree, homes, duplications, losses, options=(), seconds=60):
     gene_map = "".join("%s %s\n" % pair for pair in homes)
     for name, text in [("species", species_tree), ("genes", gene_tree), ("map", gene_map)]:
         with open(name, "w") as file:
             file.write(text)
 
-    rows = [line.split(b"\t") for line in run("--table").splitlines()[1:]]
+    rows = [line.split(b"\t") for line in run("--table", *options, seconds=seconds).splitlines()[1:]]
     assert sum(int(row[2]) for row in rows) == duplications
     assert sum(int(row[3]) for row in rows) == losses
 
-    svg = run()
+    svg = run(*options, seconds=seconds)
     assert svg.endswith(b"</svg>\n")
-    assert svg.count(b'class="duplication"') == duplications + 1  # The legend has one more.
+    in_legend = 2 if b"guessed" in svg else 1
+    assert svg.count(b'class="duplication"') == duplications + in_legend
     assert svg.count(b'class="loss"') == losses + 1
 
 
@@ -62,3 +66,37 @@ count = 600
 depths = [count - 1] + list(range(count - 1, 0, -1))
 check(ladder(names[:count]), ladder(names[:count][::-1]), same_names[:count],
       duplications=count - 2, losses=sum(depths) - 2)
+
+# A huge tree that's rooted at the wrong end, and one that's a single fork.
+check(ladder(names), ladder(names[::-1]), same_names, duplications=0, losses=0, options=["--unrooted"])
+check(ladder(names), "(%s)" % ",".join(names[::-1]), same_names, duplications=0, losses=0)
+assert run("--tree").count(b"?") == len(names) - 2
+
+
+def spoiled(tree):
+    """Returns the Newick of a tree, with about a third of its branches made wrong and weak."""
+    if isinstance(tree, str):
+        return tree
+    inner, other = sorted(tree, key=lambda child: isinstance(child, str))
+    if isinstance(inner, str) or random.random() < 0.2:
+        return "(%s,%s)100" % (spoiled(inner), spoiled(other))
+    wrong = "(%s,%s)%d" % (spoiled(inner[0]), spoiled(other), random.randrange(70))
+    return "(%s,%s)100" % (wrong, spoiled(inner[1]))
+
+
+def renamed(tree, prefix):
+    return prefix + tree if isinstance(tree, str) else tuple(renamed(child, prefix) for child in tree)
+
+
+# Five whole copies of a tree of 200 species need four duplications, and no tree needs fewer. They're
+# hidden by a wrong root and weak branches, by one fork, and by a random tree that's all weak.
+random.seed(1)
+species = random_tree(names[:200])
+a, b, c, d, e = (renamed(species, prefix) for prefix in "abcde")
+homes = [(prefix + name, name) for prefix in "abcde" for name in names[:200]]
+shuffled = random.sample([gene for gene, _ in homes], len(homes))
+for genes in ["(%s,%s,%s)" % (spoiled(a[0]), spoiled(a[1]), spoiled((b, (c, (d, e))))),
+              "(%s)" % ",".join(shuffled),
+              newick(random_tree(shuffled)).replace(")", ")50")]:
+    check(newick(species), genes, homes, duplications=4, losses=0,
+          options=["--unrooted", "--min-support", "70"], seconds=10)
