@@ -10,14 +10,16 @@ where copies arose and where they were lost.
     stet build -o tmp/genetrees
     tmp/genetrees examples/species.nwk examples/genes.nwk examples/map.tsv -o tmp/picture.svg
     tmp/genetrees examples/species.nwk examples/genes.nwk examples/map.tsv --table
+    tmp/genetrees examples/species.nwk examples/genes.nwk examples/map.tsv --unrooted --tree
 
 It takes three files, and prints the SVG unless `-o` names a file. With `--table` it writes
 tab-separated counts instead: the lines entering each branch, its duplications, its losses, and the
 lines leaving it. If an ancestor has the same name as another branch, the table and the hover text
-call it `NAME (ancestor of A and B)`.
+call it `NAME (ancestor of A and B)`. With `--tree` it writes the gene tree that it chose, as below.
 
-- **The species tree and the gene tree** are in Newick format. Each has to be rooted, fork only in
-  two, and give each tip a different name. Branch lengths and `[comments]` are ignored.
+- **The species tree and the gene tree** are in Newick format. Each has to give each tip a different
+  name. The species tree has to be rooted, and fork only in two. Branch lengths and `[comments]` are
+  ignored.
 - **The map** has a line for each gene: its name, a tab or spaces, and its species. Genes that aren't
   in the tree are skipped. So is a line that begins with `#`, unless it lists a gene whose name does.
   It may come from a spreadsheet that's saved with tabs: the first two columns that aren't blank are
@@ -33,23 +35,56 @@ It exits with 1 for a mistake in a file, 2 for a wrong command line or a file th
 3 if it can't write the output. Time and memory grow with the number of events, and 200,000 of them
 take about a second.
 
+## Gene trees from a tree builder
+
+A gene tree may be unrooted, and have support values and forks of three or more. The program chooses
+a rooted tree of pairs that has every branch of your file that isn't weak.
+
+- **A fork of three or more** may be resolved in any way.
+- **The root** may go anywhere if the top fork has three or more children, or with `--unrooted`. The
+  two sides of a top pair are then one branch.
+- **With `--min-support N`,** a branch whose support is below N is weak, and may be given up. A support
+  is an ancestor's label that's a number, or several joined by slashes, of which the last counts. If a
+  branch has several labels, the lowest counts. A tip's branch, or one with no support, is never weak.
+
+It chooses the fewest duplications plus losses, and then the fewest duplications. Among the trees that
+are left, it keeps the best supported weak branch if it can, then the next, and then the written root.
+
+An ancestor is **guessed** if the branch above it isn't in your file. So is the root of an unrooted
+tree, unless it's the written one. `--tree` writes the chosen tree as one line of Newick, with `?` for
+each guess and the other branches' supports. It can't be used with `--table`.
+
+Bear in mind that:
+
+- **A guess is one of possibly several that are equally good.** You get the same one on every run, but
+  that's no evidence for it.
+- **Fitting the gene tree to the species tree can hide real events.** A real duplication or loss
+  disappears if another root, or giving up a weak branch, explains the genes without it.
+- **N has to be on the file's own scale.** Nothing is rescaled, so `80/95%` is 95. If your supports run
+  from 0 to 1, write `0.7`, since `70` would make them all weak.
+
+Choosing for 1,000 genes in 200 species takes under a second, even if every branch is weak. Far larger
+families can be slow: 10,000 genes whose branches are all weak take about 15 seconds, and 100,000
+unrooted ones with a third weak take from seconds to minutes.
+
 ## Reading the picture
 
 Time runs from left to right, and not to scale. A square is a duplication, a ring is a speciation,
 and a dot is a sampled gene. A lost copy is a dashed line that ends in a cross, in the branch that
 lost it. A gene that exists but wasn't sampled looks like a loss too. Hover over a branch to see its
-counts.
+counts. A guessed ancestor's square or ring is yellow with a question mark, and the legend counts them.
 
 Lines never cross within a branch. At a fork every line goes both ways, so some have to cross. The
 copies of each duplication are put in the order that makes the fewest solid lines cross.
 
 ## What's proved
 
-These hold for every pair of trees, in a model with duplications and losses but no transfers:
+These hold for every species tree and chosen gene tree, in a model with duplications and losses but no
+transfers:
 
 - Each gene ancestor is placed at the lowest species ancestor that covers its descendants.
 - No other way of placing the gene ancestors needs fewer duplications, or fewer losses.
-- The history's events form one tree. Without its lost lines that is the gene tree that was given,
+- The history's events form one tree. Without its lost lines that is the chosen gene tree,
   though the two children of an ancestor may change places.
 - The history has each sampled gene once, in its own species. A duplication's lines stay in its
   branch, and a speciation's go into the two branches below it.
@@ -58,11 +93,16 @@ These hold for every pair of trees, in a model with duplications and losses but 
 - The position worked out for each event is inside the branch where it happened.
 - The route worked out for each line joins its two events, and stays inside its branch's outline all
   the way, through a fork's curve too. Each branch's outline joins its parent's.
+- The events that are picked out as guesses are just those of the ancestors that the chosen tree calls
+  guessed.
 
-The proofs begin after the files are read, and stop at the counts and coordinates, before those are
-written as text. They say what's true of a run that finishes, and not that every run does.
+The proofs begin after the files are read and the gene tree is chosen, and stop at the counts and
+coordinates, before those are written as text. They say what's true of a run that finishes, and not
+that every run does.
 
-That a tree is well formed, and that each gene has a living species, is checked on every run.
+That a tree is well formed, and that each gene has a living species, is checked on every run. That
+the chosen tree has each of your genes once, and every branch that isn't weak, is checked on every run
+that has a choice to make.
 
 ## What's only tested
 
@@ -70,6 +110,10 @@ That a tree is well formed, and that each gene has a living species, is checked 
 - That each gene gets the species that the map gives it, however either file spells that species.
 - What each ancestor is called, and that labels and parentheses around a single child never change a
   count. test/labels.py compares short labels, and random trees, with a plain model.
+- That the chosen tree is the best one allowed, that a tree of pairs that's among the best is left as
+  written, and which ancestors are guessed or have a support. test/choice.py tries every rooted tree
+  for random files of up to 7 genes, and every small change for up to 24. test/large.py has families of
+  1,000 genes and more whose answers are known.
 - That branches don't overlap, and nor do marks.
 - Writing the SVG and the table. test/picture.py reads random pictures back, and checks that:
   - every line stays inside its branch, and the solid ones form the gene tree;
@@ -77,7 +121,8 @@ That a tree is well formed, and that each gene has a living species, is checked 
   - no two lines meet within a branch, apart from at a mark that they share;
   - turning over any one duplication saves no crossing, and in small families nor does turning over
     several;
-  - the table, the legend and each branch's counts agree with what's drawn.
+  - the table, the legend and each branch's counts agree with what's drawn;
+  - the tree that's drawn is the one that `--tree` writes, and just its guesses look like guesses.
 - That every name is inside the picture, and clear of the branches and the other names.
   test/names.py measures common Latin, Greek and Cyrillic letters by Arial's widths. It measures
   rarer ones, and Armenian, Georgian, Hebrew, Arabic, Coptic and Lao, by DejaVu Sans's. A name in
