@@ -20,7 +20,8 @@ In rules 1 to 12, my gene tree is the rooted tree of pairs that the program chos
 10. Every name that's shown fits in the picture, clear of the branches and the other names.
 11. Each gene ends in the species that the map gives it, whether either file spells that species with
     underscores or with spaces.
-12. The labels of species ancestors, and parentheses around a single child, never change a count.
+12. The labels of species ancestors, and parentheses around a single child, never change a count. A
+    support written on such parentheses counts as its branch's, so it can make that branch weak.
 13. The chosen tree has each of my genes once, and every branch of my file that isn't weak.
 14. No allowed tree needs fewer duplications plus losses, and a tree of pairs that's already among the
     best by that count, and then by duplications, is left as I wrote it.

@@ -109,7 +109,8 @@ that has a choice to make.
 - Reading the files, refusing wrong ones, and never overwriting one.
 - That each gene gets the species that the map gives it, however either file spells that species.
 - What each ancestor is called, and that labels and parentheses around a single child never change a
-  count. test/labels.py compares short labels, and random trees, with a plain model.
+  count, unless a support makes a gene branch weak. test/labels.py compares short labels, and random
+  trees, with a plain model.
 - That the chosen tree is the best one allowed, that a tree of pairs that's among the best is left as
   written, and which ancestors are guessed or have a support. test/choice.py tries every rooted tree
   for random files of up to 7 genes, and every small change for up to 24. test/large.py has families of
