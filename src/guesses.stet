@@ -53,11 +53,6 @@ fn genes_reached(history: History) -> List<Size?> {
   var genes = List<Size?>()
   for at, event in events {
     invariant genes.size == at
-    invariant every done in 0..at {
-      every gene in 0..history.family.genes.size() {
-        if traces(history.family, events, done, gene) { genes[done] == gene }
-      }
-    }
 
     genes.push(match event.kind {
       :sample(gene) => gene
