@@ -1,9 +1,12 @@
 # Notes
 
 ## Open questions about the spec
-- **Is a gene ancestor's label such as `95/`, `/95` or `1.2.3` a support?** A species ancestor hides
-  these, but they aren't numbers joined by slashes. We take it that they give no support, so such a
-  branch is never weak.
+- **May `--trim` leave out a branch in which the gene was lost?** The ticket leaves out every species
+  with no gene, and every ancestor of only such species. But below the branch where the family begins,
+  each such group has a loss in its top branch, and rule 6 says that every event is marked where it
+  happened. The ticket doesn't name that rule, so we keep that one branch, and leave out all below it.
+  A family that's scattered over the species tree therefore shows more than a tree cut down by hand
+  would, which hides those losses.
 
 ## Rules that must always hold
 In rules 1 to 12, my gene tree is the rooted tree of pairs that the program chose.
@@ -26,6 +29,8 @@ In rules 1 to 12, my gene tree is the rooted tree of pairs that the program chos
 14. No allowed tree needs fewer duplications plus losses, and a tree of pairs that's already among the
     best by that count, and then by duplications, is left as I wrote it.
 15. The picture, the table and `--tree` all show the same tree.
+16. With `--trim`, every species that has one of my genes is still shown, with all of its genes.
+17. With `--trim`, the picture and the table show the same branches.
 
 ## Other rules that a user would notice
 - Species are drawn in the order in which they're written. Only gene lines are reordered, and a tie
@@ -54,6 +59,7 @@ In rules 1 to 12, my gene tree is the rooted tree of pairs that the program chos
   number is digits with at most one dot. Only an exponent may have a sign, so `-1` is a name.
 - The N of `--min-support` is written like one such number, so `70%` is 70 and `+70` is refused.
   Supports are compared as 64-bit floats, which keep about 15 digits.
+- A gene ancestor's label such as `95/`, `/95` or `1.2.3` gives no support, so its branch is never weak.
 - A gene tree's top fork is its outermost one with two or more children, so `((a,b,c));` is unrooted.
 - If one branch has several labels, the first with the lowest support is the one that `--tree` writes,
   and that gives the branch its place among equal supports.
@@ -66,5 +72,7 @@ In rules 1 to 12, my gene tree is the rooted tree of pairs that the program chos
   though it's still drawn as NAME. A tip's name never changes.
 - Both copies from a duplication get new colors, unless it's in a living species. There are ten
   colors, so a large family repeats them.
-- A branch that no line enters is thin and pale.
+- A branch that no line enters is thin and pale. Those are the branches that `--trim` leaves out.
+- An ancestor that `--trim` keeps only for its losses is still drawn as an ancestor. Its name, if it
+  has one, is above it, and it isn't stretched to line up with the living species.
 - If `-o` names an input, the command exits with 2. A run that fails leaves an earlier output alone.
