@@ -5,7 +5,8 @@ import ./history { Event, History, is_linked }
 import ./lanes { Room, Slot, lane_height }
 import ./lettering
 import ./names
-import ./tree { Tree }
+import ./scope { Scope }
+import ./tree { Fork, Tree }
 
 // The space between a branch's edge and its nearest lane.
 const padding = 6
@@ -24,8 +25,8 @@ const inset = 14
 pub data Rect { left: Int, right: Int, top: Int, bottom: Int }
 pub data Point { x: Int, y: Int }
 
-// There's a Rect for each species node, and a Point for each event.
-pub data Layout { branches: List<Rect>, points: List<Point>, width: Int, height: Int }
+// There's a Rect for each species node that's shown, and a Point for each event.
+pub data Layout { branches: List<Rect?>, points: List<Point>, width: Int, height: Int }
 
 // The room that a branch and all below it need.
 type Extent {
@@ -51,10 +52,14 @@ pub spec fn is_placed(event: Event, point: Point, branch: Rect) -> Bool {
 }
 
 // Each branch begins after its parent ends.
-pub spec fn run_forward(tree: Tree, branches: [Rect]) -> Bool {
+pub spec fn run_forward(tree: Tree, branches: [Rect?]) -> Bool {
   branches.size == tree.size() and every species, node in tree.nodes {
-    branches[species].left + column_width <= branches[species].right
-      and if node.parent is some(parent) { branches[parent].right < branches[species].left }
+    if branches[species] is some(branch) {
+      branch.left + column_width <= branch.right
+        and if node.parent is some(parent) and branches[parent] is some(before) {
+          before.right < branch.left
+        }
+    }
   }
 }
 
@@ -62,29 +67,33 @@ pub spec fn is_layout_of(history: History, placed: Layout) -> Bool {
   run_forward(history.family.species, placed.branches)
     and placed.points.size == history.events.size
     and every at, event in history.events {
-      is_placed(event, placed.points[at], placed.branches[event.species])
+      placed.branches[event.species] is some(branch) and is_placed(event, placed.points[at], branch)
     }
 }
 
-pub fn arrange(history: History) -> Layout {
+pub fn Layout.branch(self, species: Size) -> Rect {
+  @branches[species] else panic("the branch is shown")
+}
+
+pub fn arrange(history: History, scope: Scope = :whole) -> Layout {
   claim is_layout_of(history, result)
 
   tree = history.family.species
   assigned = lanes.assign(history)
-  extents = measure(tree, assigned.rooms)
-  branches = place_branches(tree, assigned.rooms, extents)
+  is_shown = scope.shown(history)
+  extents = measure(tree, is_shown, assigned.rooms)
+  branches = place_branches(tree, is_shown, scope.top(history), assigned.rooms, extents)
 
   var points = List<Point>()
   for at, event in history.events {
     invariant points.size == at
 
     species = event.species
-    points.push(
-      place_event(event.kind, assigned.slots[at], assigned.rooms[species], branches[species])
-    )
+    branch = branches[species] else panic("a branch with an event is shown")
+    points.push(place_event(event.kind, assigned.slots[at], assigned.rooms[species], branch))
   }
 
-  whole = extents[tree.root()]
+  whole = extents[scope.top(history)]
   Layout { branches, points, width: whole.length, height: whole.above + whole.below }
 }
 
@@ -100,18 +109,25 @@ fn shortest_length(tree: Tree, species: Size, room: Room) -> Size {
   max(for_events, lettering.width(name, lettering.ancestor_size) + padding)
 }
 
-fn measure(tree: Tree, rooms: [Room]) -> List<Extent> {
+// A branch's two children are shown together, or not at all.
+fn shown_fork(tree: Tree, is_shown: [Bool], species: Size) -> Fork? {
+  sides = try tree.nodes[species].fork
+  if is_shown[sides.upper] { sides } else { none }
+}
+
+fn measure(tree: Tree, is_shown: [Bool], rooms: [Room]) -> List<Extent> {
   claim result.size == tree.size()
   claim every species, extent in result {
-    if not tree.is_tip(species) { extent.fork_length > 0 }
+    if shown_fork(tree, is_shown, species) is not none { extent.fork_length > 0 }
   }
 
   var extents = List<Extent>()
-  for species, node in tree.nodes {
+  for species in 0..tree.size() {
     reach = (thickness(rooms[species]) + branch_gap) / 2
     length = shortest_length(tree, species, rooms[species])
-    sides = node.fork else {
-      extents.push(Extent { above: reach, below: reach, length })
+    above = if tree.is_tip(species) { reach } else { reach + lettering.ancestor_size }
+    sides = shown_fork(tree, is_shown, species) else {
+      extents.push(Extent { above, below: reach, length })
       continue
     }
 
@@ -121,7 +137,7 @@ fn measure(tree: Tree, rooms: [Room]) -> List<Extent> {
     // A long way up or down takes a longer curve, or its lines would run together.
     fork_length = shortest_fork + spread / 3 + thickness(rooms[species]) / 4
     extents.push(Extent {
-      above: max(reach + lettering.ancestor_size, spread / 2 + upper.above),
+      above: max(above, spread / 2 + upper.above),
       below: max(reach, spread / 2 + lower.below),
       length: length + fork_length + max(upper.length, lower.length),
       forks: 1 + max(upper.forks, lower.forks),
@@ -139,34 +155,45 @@ spec fn can_hold(branch: Rect, room: Room) -> Bool {
 }
 
 // The tips line up on the right. A short path shares its spare length among its branches and forks.
-fn place_branches(tree: Tree, rooms: [Room], extents: [Extent]) -> List<Rect> {
+// An ancestor whose children aren't shown takes no share, so that it doesn't look like a tip.
+fn place_branches(
+  tree: Tree,
+  is_shown: [Bool],
+  first: Size,
+  rooms: [Room],
+  extents: [Extent],
+) -> List<Rect?> {
   require rooms.size == tree.size()
   proved require extents.size == tree.size()
   proved require every species, extent in extents {
-    if not tree.is_tip(species) { extent.fork_length > 0 }
+    if shown_fork(tree, is_shown, species) is not none { extent.fork_length > 0 }
   }
 
   claim run_forward(tree, result)
-  claim every species, branch in result { can_hold(branch, rooms[species]) }
+  claim every species, branch in result {
+    if branch is some(box) { can_hold(box, rooms[species]) }
+  }
 
-  var branches = List.filled(tree.size(), Rect { left: 0, right: 0, top: 0, bottom: 0 })
+  var branches = List<Rect?>.filled(tree.size(), none)
   var anchors = List.filled(tree.size(), Anchor {})
-  anchors[tree.root()].middle = extents[tree.root()].above
+  anchors[first].middle = extents[first].above
   for species in reverse 0..tree.size() {
     invariant every child, node in tree.nodes {
-      if node.parent is some(parent) and parent >= species {
-        branches[parent].right < anchors[child].left
+      if node.parent is some(parent) and branches[parent] is some(before) and is_shown[child] {
+        before.right < anchors[child].left
       }
     }
 
+    if not is_shown[species] { continue }
     Anchor { left, middle, spare } = anchors[species]
     extent = extents[species]
-    share = spare / (2 * extent.forks + 1)
+    is_cut_short = extent.forks == 0 and not tree.is_tip(species)
+    share = if is_cut_short { 0 } else { spare / (2 * extent.forks + 1) }
     right = left + shortest_length(tree, species, rooms[species]) + share
     top = middle - thickness(rooms[species]) / 2
     branches[species] = Rect { left, right, top, bottom: top + thickness(rooms[species]) }
 
-    sides = tree.nodes[species].fork else continue
+    sides = shown_fork(tree, is_shown, species) else continue
     start = right + extent.fork_length + share
     available = left + extent.length + spare - start
     for (child, shift) in [(sides.upper, -extent.spread / 2), (sides.lower, extent.spread / 2)] {

@@ -12,17 +12,18 @@ import ./lettering { ancestor_size, gene_size, species_size }
 import ./marks { ink }
 import ./names
 import ./routes
+import ./scope { Scope }
+import ./tree { Tree }
 
 const margin = 28
 const label_gap = 10
 
-pub fn draw(history: History) -> Text {
-  placed = layout.arrange(history)
+pub fn draw(history: History, scope: Scope = :whole) -> Text {
+  placed = layout.arrange(history, scope)
   line_colors = colors.of_lines(history)
-  tree = history.family.species
   genes = history.family.genes.nodes.filter(node => node.fork is none).map(node => node.name)
   species_left = placed.width + widest(genes, gene_size) + 3 * label_gap
-  species_names = tree.nodes.filter(node => node.fork is none).map(node => node.name)
+  species_names = living_species(history.family.species, placed)
   is_guess = guesses.of_events(history)
   key = legend.draw(history, is_guess, top: placed.height)
   width = max(species_left + widest(species_names, species_size), key.width) + 2 * margin
@@ -51,6 +52,16 @@ pub fn draw(history: History) -> Text {
   svg.xml()
 }
 
+// The names of the tips that are shown.
+fn living_species(tree: Tree, placed: Layout) -> List<Text> {
+  var living = List<Text>()
+  for species, node in tree.nodes {
+    if tree.is_tip(species) and placed.branches[species] is not none { living.push(node.name) }
+  }
+
+  living
+}
+
 fn widest(texts: [Text], font_size: Size) -> Int {
   texts.map(text => lettering.width(text, font_size)).max() else panic("a tree has a tip")
 }
@@ -68,6 +79,7 @@ fn draw_branches(history: History, placed: Layout) -> List<Html> {
   branch_names = names.of_branches(history.family.species)
   var empty = List<Html>(), occupied = List<Html>()
   for species, account in ledger.accounts(history) {
+    if placed.branches[species] is none { continue }
     outline = routes.outline(history, placed, species)
     color = if account.entering == 0 { "#eeece6" } else { "#e6e2d7" }
     shape: Html = """
@@ -143,7 +155,8 @@ fn draw_gene_names(history: History, placed: Layout, line_colors: [Text]) -> Lis
 // An ancestor's name goes above its branch. A living species' goes beyond its genes, after a bar.
 fn draw_species_names(history: History, placed: Layout, left: Int) -> List<Html> {
   var drawn = List<Html>()
-  for species, branch in placed.branches {
+  for species, shown in placed.branches {
+    branch = shown else continue
     name = names.label(history.family.species, species) else continue
     if history.family.species.is_tip(species) {
       baseline = (branch.top + branch.bottom) / 2 + species_size / 3

@@ -64,3 +64,17 @@ test "guessed ancestors are marked, and the legend counts them if there are any"
   expect not plain.contains("guessed")
   expect draw(infer(choose(family_of(species, "((a,b),c);"), Rules { is_unrooted: true }))) == plain
 }
+
+test "a trimmed picture is that of a tree that's cut down by hand" {
+  species = "(((Long_name_that_is_left_out,(A,(B,C)Y)X)W,D)V,(E,F))Root;"
+  (genes, by_hand) = each(("((a,c),b);", "(A,(B,C)Y)X;"), ("(c,b);", "(B,C)Y;"), ("(d1,d2);", "D;"))
+  expect draw(infer(family_of(species, genes)), :trimmed) == draw(infer(family_of(by_hand, genes)))
+}
+
+test "a trimmed picture marks a loss in its own branch, which keeps its name" {
+  svg = draw(infer(family_of("((A,(B,C)X)Y,D)Root;", "(a,d);")), :trimmed)
+  expect svg.contains("<title>X: 1 in + 0 duplications − 1 loss = 0 out</title>")
+  expect layer(svg, "events").count(`class="loss"`) == 1
+  expect layer(svg, "species-names").contains(">X<")
+  expect not svg.contains(">B") and not svg.contains(">C")
+}

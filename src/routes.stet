@@ -10,7 +10,7 @@ pub data Curve { start: Point, lead: Point, trail: Point, end: Point }
 // The part of a branch that leads from its parent to its box. Both edges run from left to right.
 pub data Arm { upper_edge: Curve, lower_edge: Curve }
 
-// The root has no arm.
+// The branch that the picture starts with has no arm.
 pub data Outline { box: Rect, arm: Arm? }
 
 // Each route ends with a level run, to `end_x`.
@@ -110,21 +110,23 @@ fn curve(start: Point, end: Point) -> Curve {
 pub fn outline(history: History, placed: Layout, species: Size) -> Outline {
   proved require is_layout_of(history, placed) and species < placed.branches.size
   claim result.box == placed.branches[species]
-  claim match history.family.species.nodes[species].parent {
-    some(parent) => result.arm is some(arm) and arm.joins(placed.branches[parent], result.box)
-    none => result.arm is none
+  claim if history.family.species.nodes[species].parent is some(parent)
+      and placed.branches[parent] is some(before) {
+    result.arm is some(arm) and arm.joins(before, result.box)
+  } else {
+    result.arm is none
   }
 
-  box = placed.branches[species]
+  box = placed.branch(species)
   parent = history.family.species.nodes[species].parent else return Outline { box, arm: none }
-  from = placed.branches[parent]
+  from = placed.branches[parent] else return Outline { box, arm: none }
   upper_edge = curve(Point { x: from.right, y: from.top }, Point { x: box.left, y: box.top })
   lower_edge = curve(Point { x: from.right, y: from.bottom }, Point { x: box.left, y: box.bottom })
   Outline { box, arm: Arm { upper_edge, lower_edge } }
 }
 
 pub fn start_of_family(history: History, placed: Layout) -> Point {
-  Point { x: placed.branches[history.origin()].left + 4, y: placed.points[history.first_event()].y }
+  Point { x: placed.branch(history.origin()).left + 4, y: placed.points[history.first_event()].y }
 }
 
 // The route of the family's first line.
@@ -149,7 +151,7 @@ pub fn between(history: History, placed: Layout, event: Size, next: Size) -> Rou
   prove is_linked(history.family, history.events, event)
   (from, to) = (placed.points[event], placed.points[next])
   if history.events[event].kind is :duplication(_) { return :elbow(from, to.y, to.x) }
-  entry = Point { x: placed.branches[history.events[next].species].left, y: to.y }
+  entry = Point { x: placed.branch(history.events[next].species).left, y: to.y }
   :swerve(curve(from, entry), to.x)
 }
 
