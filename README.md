@@ -35,6 +35,21 @@ It exits with 1 for a mistake in a file, 2 for a wrong command line or a file th
 3 if it can't write the output. Time and memory grow with the number of events, and 200,000 of them
 take about a second.
 
+## Leaving out species that don't have the gene
+
+`--trim` shrinks the picture and the table to the branches that the family's lines enter. It leaves
+out the species that have none of the gene tree's genes, the ancestors of only such species, and all
+above the branch where the family begins. The picture closes up around the rest.
+
+**A branch in which the gene was lost stays,** so that every loss is still marked and counted. If a
+whole group lost it, only the group's top branch stays, and ends at the loss. So a family that's
+scattered over the species tree shows more branches than it would in a tree cut down by hand, which
+hides those losses.
+
+What stays has the same order, names, rows and hover text as without `--trim`. The option doesn't
+change which gene tree is chosen, and has no effect with `--tree`. All three files are still checked in
+full.
+
 ## Gene trees from a tree builder
 
 A gene tree may be unrooted, and have support values and forks of three or more. The program chooses

@@ -1,6 +1,7 @@
 // Counts the lines that enter and leave each species branch.
 import ./history { Event, History, one_if, surplus }
 import ./names
+import ./scope { Scope }
 import ./tree { Tree }
 
 // A line leaves a branch at a speciation, or as a sampled gene.
@@ -69,10 +70,12 @@ pub fn accounts(history: History) -> List<Account> {
 }
 
 // Returns the accounts as tab-separated text, with each ancestor after its descendants.
-pub fn as_table(history: History) -> Text {
+pub fn as_table(history: History, scope: Scope) -> Text {
+  is_shown = scope.shown(history)
   branch_names = names.of_branches(history.family.species)
   var text = "branch\tentering\tduplications\tlosses\tleaving\n"
   for species, account in accounts(history) {
+    if not is_shown[species] { continue }
     Account { entering, duplications, losses, leaving } = account
     name = branch_names[species]
     text.add("{name}\t{entering}\t{duplications}\t{losses}\t{leaving}\n")

@@ -1,4 +1,4 @@
-// genetrees SPECIES GENES MAP [-o FILE] [--unrooted] [--min-support N] [--table | --tree]
+// genetrees SPECIES GENES MAP [-o FILE] [--unrooted] [--min-support N] [--trim] [--table | --tree]
 //
 // This is the only module that reads or writes anything.
 import cli
@@ -11,6 +11,7 @@ import ./history
 import ./ledger
 import ./newick
 import ./picture
+import ./scope { Scope }
 import ./support
 import ./tree { Tree }
 
@@ -22,6 +23,7 @@ data Options {
   out: cli.File?,            // save to this file, instead of printing
   unrooted: Bool,            // choose the gene tree's root, even if its top fork is a pair
   min_support: MinSupport?,  // gene branches with less support than this may be given up
+  trim: Bool,                // leave out species without the gene, but keep branches that lost it
   as_table: Bool,            // write each branch's counts, instead of the picture
   as_tree: Bool,             // write the gene tree as Newick, instead of the picture
 } where not (as_table and as_tree), "--table and --tree can't be used together"
@@ -100,7 +102,8 @@ fn write_output(options: Options, output: Str) {
 fn show(options: Options, family: Family) -> Text {
   if options.as_tree { return newick.write(family.genes) }
   inferred = history.infer(family)
-  if options.as_table { ledger.as_table(inferred) } else { picture.draw(inferred) }
+  scope: Scope = if options.trim { :trimmed } else { :whole }
+  if options.as_table { ledger.as_table(inferred, scope) } else { picture.draw(inferred, scope) }
 }
 
 fn run(options: Options) {
