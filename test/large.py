@@ -67,6 +67,13 @@ depths = [count - 1] + list(range(count - 1, 0, -1))
 check(ladder(names[:count]), ladder(names[:count][::-1]), same_names[:count],
       duplications=count - 2, losses=sum(depths) - 2)
 
+# Trimming a huge tree leaves a pair at its far end, or the path between two species that are far
+# apart. On that path each fork but the top one has a loss.
+for other, losses in [(names[1], 0), (names[-1], len(names) - 2)]:
+    check(ladder(names), "(a,b)", [("a", names[0]), ("b", other)], duplications=0, losses=losses,
+          options=["--trim"])
+    assert run("--trim").count(b"<title>") == run("--trim", "--table").count(b"\n") - 1 == 3 + 2 * losses
+
 # A huge tree that's rooted at the wrong end, and one that's a single fork.
 check(ladder(names), ladder(names[::-1]), same_names, duplications=0, losses=0, options=["--unrooted"])
 check(ladder(names), "(%s)" % ",".join(names[::-1]), same_names, duplications=0, losses=0)

@@ -5,7 +5,8 @@ import random
 
 import arial
 import fallback
-from drawing import Branch, bounds, draw, layers_of, numbers, overlap, points_along, random_tree
+from drawing import (Branch, bounds, draw, last_rows, layers_of, numbers, overlap, points_along,
+                     random_tree)
 
 REGULAR = {**arial.REGULAR, **fallback.REGULAR}
 BOLD_ITALIC = {**arial.BOLD_ITALIC, **fallback.BOLD_ITALIC}
@@ -78,7 +79,7 @@ def quoted(name):
     return "'%s'" % name.replace("'", "''")
 
 
-def try_family(species_tree, gene_tree, homes, name_ancestor):
+def try_family(species_tree, gene_tree, homes, name_ancestor, trim=False):
     species = []
 
     def species_newick(tree):
@@ -90,7 +91,10 @@ def try_family(species_tree, gene_tree, homes, name_ancestor):
     def gene_newick(tree):
         return quoted(tree) if isinstance(tree, str) else "(%s,%s)" % tuple(map(gene_newick, tree))
 
-    check(draw(species_newick(species_tree), gene_newick(gene_tree), homes), homes, species)
+    inputs = species_newick(species_tree), gene_newick(gene_tree), homes
+    check(draw(*inputs), homes, species)
+    if trim:
+        check(draw(*inputs, ["--trim"]), homes, [name for name, _ in last_rows(["--trim"])])
 
 
 # A long run of one letter uses up the margins, if that letter's width is guessed too low.
@@ -113,7 +117,7 @@ for seed in range(60):
     name_species, name_gene = namer(), namer()
     living = [name_species() for _ in range(random.randint(1, 10))]
     homes = {name_gene(): random.choice(living) for _ in range(random.randint(1, 15))}
-    try_family(random_tree(living), random_tree(list(homes)), homes, namer())
+    try_family(random_tree(living), random_tree(list(homes)), homes, namer(), trim=True)
 
 # The legend's row for guesses is wider than a small tree.
 print("guesses")

@@ -239,3 +239,14 @@ for seed in range(100):
     model = Model(species_tree, file, homes, unrooted, min_support)
     guessed = [tree for tree in subtrees(chosen) if not isinstance(tree, str) and model.is_guessed(tree)]
     check(svg, chosen, homes, options, guessed)
+
+# Every rule holds in a trimmed picture too. These families have few genes for their species trees.
+for seed in range(100):
+    print("trimmed, seed", seed)
+    random.seed(seed)
+    species = ["S%d" % number for number in range(random.randint(1, 30))]
+    nearby = species[random.randrange(len(species)):]
+    homes = {"g%d" % number: random.choice(nearby) for number in range(random.randint(1, 8))}
+    gene_tree = random_tree(list(homes))
+    svg = draw(newick(random_tree(species)), newick(gene_tree), homes, ["--trim"])
+    check(svg, gene_tree, homes, ["--trim"])

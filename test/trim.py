@@ -1,0 +1,74 @@
+#!/usr/bin/env python3
+"""Compares what $PROGRAM shows with --trim and without it, by a plain model of what's left out."""
+import random
+
+from choosing import file_text, random_file
+from drawing import Branch, draw, last_rows, layers_of, random_tree, run_again
+
+
+def tips(tree):
+    return {tree} if isinstance(tree, str) else tips(tree[0]) | tips(tree[1])
+
+
+def in_table_order(tree):
+    return [tree] if isinstance(tree, str) else [*in_table_order(tree[0]), *in_table_order(tree[1]), tree]
+
+
+def labeled(tree):
+    """Returns a tree's Newick, where ancestors often share a name or have none."""
+    if isinstance(tree, str):
+        return tree
+    return "(%s,%s)%s" % (*map(labeled, tree), random.choice(["", "X", "Y", "S0", "95"]))
+
+
+def titles(svg):
+    return sorted(path[0].text for path in layers_of(svg)["branches"])
+
+
+def texts(svg, layer):
+    return [text.text for text in layers_of(svg)[layer] if text.text]
+
+
+def top_to_bottom(svg, names):
+    """Lists some branches by the height of their right ends."""
+    branches = [branch for branch in map(Branch, layers_of(svg)["branches"]) if branch.name in names]
+    branches.sort(key=lambda branch: min(y for x, y in branch.outline if x == branch.right))
+    return [branch.name for branch in branches]
+
+
+for seed in range(300):
+    print("seed", seed)
+    random.seed(seed)
+    species = ["S%d" % number for number in range(random.randint(1, 20))]
+    start = random.randrange(len(species))
+    nearby = species if seed % 3 == 0 else species[start:start + random.randint(1, 8)]
+    homes = {"g%d" % number: random.choice(nearby) for number in range(random.randint(1, 12))}
+    sampled = set(homes.values())
+    species_tree = random_tree(species)
+    inputs = labeled(species_tree), file_text(random_file(list(homes), fork_chance=0.2))
+    gene_map = {**homes, "only_in_the_map": random.choice(species)}
+    options = ["--unrooted"] * (seed % 2) + ["--min-support", random.choice(["0", "35"])]
+    whole, trimmed = draw(*inputs, gene_map, options), draw(*inputs, gene_map, options + ["--trim"])
+
+    # The ticket's branches stay, and so do those with a loss.
+    branches = in_table_order(species_tree)
+    family = next(tips(branch) for branch in branches if sampled <= tips(branch))
+    kept = [(branch, (name, counts)) for branch, (name, counts) in zip(branches, last_rows(options))
+            if (tips(branch) & sampled and tips(branch) <= family) or counts[2] > 0]
+    assert last_rows(options + ["--trim"]) == [row for _, row in kept]
+
+    # The picture has the table's branches, with the hover text and the order that they had.
+    names = {name for _, (name, _) in kept}
+    assert titles(trimmed) == [title for title in titles(whole) if title.split(": ")[0] in names]
+    ends = {name for branch, (name, counts) in kept if isinstance(branch, str) or counts[3] == 0}
+    assert top_to_bottom(trimmed, ends) == top_to_bottom(whole, ends)
+
+    # No gene or event is lost, and no species that has a gene.
+    assert sampled <= names and sampled <= set(texts(trimmed, "species-names"))
+    assert sorted(texts(trimmed, "gene-names")) == sorted(homes)
+    assert texts(trimmed, "legend") == texts(whole, "legend")
+    assert len(layers_of(trimmed)["events"]) == len(layers_of(whole)["events"])
+
+    assert run_again(options + ["--tree", "--trim"]) == run_again(options + ["--tree"])
+    if sampled == set(species):
+        assert run_again(options + ["--trim"]) == run_again(options)
