@@ -107,7 +107,10 @@ transfers:
   first copy counts as entering the branch where it begins.
 - The position worked out for each event is inside the branch where it happened.
 - The route worked out for each line joins its two events, and stays inside its branch's outline all
-  the way, through a fork's curve too. Each branch's outline joins its parent's.
+  the way, through a fork's curve too. Each branch's outline joins its parent's, if that's shown.
+- The branches that `--trim` keeps are just those in which something happened, so no event is left out,
+  and nor is a species that has a gene. They make one tree, which starts with the branch where the
+  family begins. Just those branches get a place in the picture, and without `--trim` all of them do.
 - The events that are picked out as guesses are just those of the ancestors that the chosen tree calls
   guessed.
 
@@ -138,7 +141,11 @@ that has a choice to make.
   - turning over any one duplication saves no crossing, and in small families nor does turning over
     several;
   - the table, the legend and each branch's counts agree with what's drawn;
-  - the tree that's drawn is the one that `--tree` writes, and just its guesses look like guesses.
+  - the tree that's drawn is the one that `--tree` writes, and just its guesses look like guesses;
+  - all of this holds with `--trim` too.
+- That with `--trim` the table and the picture are written with the same branches, and that those keep
+  their order, names, rows and hover text. test/trim.py compares random families with and without it.
+  That the picture keeps no room for what's gone is tested against trees that are cut down by hand.
 - That every name is inside the picture, and clear of the branches and the other names.
   test/names.py measures common Latin, Greek and Cyrillic letters by Arial's widths. It measures
   rarer ones, and Armenian, Georgian, Hebrew, Arabic, Coptic and Lao, by DejaVu Sans's. A name in

@@ -5,7 +5,7 @@ import ./history { Event, History, is_linked }
 import ./lanes { Room, Slot, lane_height }
 import ./lettering
 import ./names
-import ./scope { Scope }
+import ./scope { Scope, is_one_tree }
 import ./tree { Fork, Tree }
 
 // The space between a branch's edge and its nearest lane.
@@ -72,11 +72,16 @@ pub spec fn is_layout_of(history: History, placed: Layout) -> Bool {
 }
 
 pub fn Layout.branch(self, species: Size) -> Rect {
+  proved require species < @branches.size and @branches[species] is not none
+
   @branches[species] else panic("the branch is shown")
 }
 
 pub fn arrange(history: History, scope: Scope = :whole) -> Layout {
   claim is_layout_of(history, result)
+  claim every species, branch in result.branches {
+    (branch is not none) == scope.shows(history, species)
+  }
 
   tree = history.family.species
   assigned = lanes.assign(history)
@@ -111,11 +116,15 @@ fn shortest_length(tree: Tree, species: Size, room: Room) -> Size {
 
 // A branch's two children are shown together, or not at all.
 fn shown_fork(tree: Tree, is_shown: [Bool], species: Size) -> Fork? {
+  require species < tree.size() and is_shown.size == tree.size()
+  claim never panics
+
   sides = try tree.nodes[species].fork
   if is_shown[sides.upper] { sides } else { none }
 }
 
 fn measure(tree: Tree, is_shown: [Bool], rooms: [Room]) -> List<Extent> {
+  proved require is_shown.size == tree.size()
   claim result.size == tree.size()
   claim every species, extent in result {
     if shown_fork(tree, is_shown, species) is not none { extent.fork_length > 0 }
@@ -164,12 +173,13 @@ fn place_branches(
   extents: [Extent],
 ) -> List<Rect?> {
   require rooms.size == tree.size()
-  proved require extents.size == tree.size()
+  proved require extents.size == tree.size() and is_one_tree(tree, is_shown, first)
   proved require every species, extent in extents {
     if shown_fork(tree, is_shown, species) is not none { extent.fork_length > 0 }
   }
 
   claim run_forward(tree, result)
+  claim every species, branch in result { (branch is not none) == is_shown[species] }
   claim every species, branch in result {
     if branch is some(box) { can_hold(box, rooms[species]) }
   }

@@ -119,6 +119,8 @@ fn draw_events(
   line_colors: [Text],
   is_guess: [Bool],
 ) -> List<Html> {
+  proved require is_layout_of(history, placed)
+
   var drawn: List<Html> = [marks.draw(:origin, routes.start_of_family(history, placed), ink)]
   for at, event in history.events {
     mark: marks.Mark = match event.kind {

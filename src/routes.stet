@@ -109,6 +109,7 @@ fn curve(start: Point, end: Point) -> Curve {
 
 pub fn outline(history: History, placed: Layout, species: Size) -> Outline {
   proved require is_layout_of(history, placed) and species < placed.branches.size
+  proved require placed.branches[species] is not none
   claim result.box == placed.branches[species]
   claim if history.family.species.nodes[species].parent is some(parent)
       and placed.branches[parent] is some(before) {
@@ -126,6 +127,8 @@ pub fn outline(history: History, placed: Layout, species: Size) -> Outline {
 }
 
 pub fn start_of_family(history: History, placed: Layout) -> Point {
+  proved require is_layout_of(history, placed)
+
   Point { x: placed.branch(history.origin()).left + 4, y: placed.points[history.first_event()].y }
 }
 

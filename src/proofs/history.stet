@@ -99,3 +99,49 @@ proof fn leaves_one_line(family: Family, spots: [Size], gene: Size, spot: Size) 
     leaves_one_line(family, spots, children.lower, spot)
   }
 }
+
+// Each gene has an event in its own species.
+pub proof fn is_sampled(history: History, gene: Size) {
+  require gene < history.family.genes.size()
+  claim if history.family.homes[gene] is some(home) {
+    any event in history.events { event.species == home }
+  }
+
+  if history.family.genes.is_tip(gene) {
+    prove sample_count(history.events, gene) == 1
+    prove any at in 0..history.events.size {
+      history.events[at].kind == :sample(gene) and is_linked(history.family, history.events, at)
+    }
+  }
+}
+
+// The family begins in this branch, or comes down to it through a speciation.
+pub spec fn is_reached(history: History, species: Size) -> Bool {
+  require species < history.family.species.size()
+
+  tree = history.family.species
+  tree.covers(history.origin(), species)
+    and (species == history.origin() or any event in history.events {
+      event.kind is :speciation(_) and tree.nodes[species].parent == event.species
+    })
+}
+
+// Each event but the first in time ends a line from another, so we can follow its line back.
+pub proof fn is_entered(history: History, at: Size) {
+  require at < history.events.size
+  decreases history.events.size - at
+  claim is_reached(history, history.events[at].species)
+
+  if at < history.first_event() {
+    prove lines_into(history.events, at) == 1
+    before = history.events.find_where(
+      event => event.copies() is some(copies) and (copies.upper == at or copies.lower == at)
+    )
+    prove before is not none
+    if before is some(earlier) {
+      prove is_linked(history.family, history.events, earlier)
+      is_entered(history, earlier)
+      descends(history.family.species, history.origin(), history.events[earlier].species)
+    }
+  }
+}
