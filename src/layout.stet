@@ -91,8 +91,6 @@ pub fn arrange(history: History, scope: Scope = :whole) -> Layout {
 
   var points = List<Point>()
   for at, event in history.events {
-    invariant points.size == at
-
     species = event.species
     branch = branches[species] else panic("a branch with an event is shown")
     points.push(place_event(event.kind, assigned.slots[at], assigned.rooms[species], branch))

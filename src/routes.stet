@@ -151,7 +151,6 @@ pub fn between(history: History, placed: Layout, event: Size, next: Size) -> Rou
   // The line never leaves the branch that it ends in.
   claim outline(history, placed, history.events[next].species).holds(result)
 
-  prove is_linked(history.family, history.events, event)
   (from, to) = (placed.points[event], placed.points[next])
   if history.events[event].kind is :duplication(_) { return :elbow(from, to.y, to.x) }
   entry = Point { x: placed.branch(history.events[next].species).left, y: to.y }

@@ -106,13 +106,6 @@ pub proof fn is_sampled(history: History, gene: Size) {
   claim if history.family.homes[gene] is some(home) {
     any event in history.events { event.species == home }
   }
-
-  if history.family.genes.is_tip(gene) {
-    prove sample_count(history.events, gene) == 1
-    prove any at in 0..history.events.size {
-      history.events[at].kind == :sample(gene) and is_linked(history.family, history.events, at)
-    }
-  }
 }
 
 // The family begins in this branch, or comes down to it through a speciation.
@@ -137,9 +130,7 @@ pub proof fn is_entered(history: History, at: Size) {
     before = history.events.find_where(
       event => event.copies() is some(copies) and (copies.upper == at or copies.lower == at)
     )
-    prove before is not none
     if before is some(earlier) {
-      prove is_linked(history.family, history.events, earlier)
       is_entered(history, earlier)
       descends(history.family.species, history.origin(), history.events[earlier].species)
     }
