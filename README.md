@@ -94,33 +94,32 @@ copies of each duplication are put in the order that makes the fewest solid line
 
 ## What's proved
 
-These hold for every species tree and chosen gene tree, in a model with duplications and losses but no
-transfers:
+These hold for every species tree and chosen gene tree. The model has duplications and losses but no
+transfers. A family begins in the lowest branch that covers its genes, so a species outside that branch
+never counts as a loss.
 
 - Each gene ancestor is placed at the lowest species ancestor that covers its descendants.
-- No other way of placing the gene ancestors needs fewer duplications, or fewer losses.
-- The history's events form one tree. Without its lost lines that is the chosen gene tree,
-  though the two children of an ancestor may change places.
-- The history has each sampled gene once, in its own species. A duplication's lines stay in its
-  branch, and a speciation's go into the two branches below it.
+- No other way of placing those ancestors needs fewer duplications, or fewer losses.
+- The gene lines form one tree. Without the lost lines it's the chosen gene tree, though the two
+  children of an ancestor may change places.
+- Each sampled gene appears once, in its own species.
+- A duplication's two lines stay in its branch, and a speciation's go into the two branches below it.
 - The lines leaving each branch equal those entering, plus duplications, minus losses. The family's
   first copy counts as entering the branch where it begins.
-- The position worked out for each event is inside the branch where it happened.
-- The route worked out for each line joins its two events, and stays inside its branch's outline all
-  the way, through a fork's curve too. Each branch's outline joins its parent's, if that's shown.
-- The branches that `--trim` keeps are just those in which something happened, so no event is left out,
-  and nor is a species that has a gene. They make one tree, which starts with the branch where the
-  family begins. Just those branches get a place in the picture, and without `--trim` all of them do.
-- The events that are picked out as guesses are just those of the ancestors that the chosen tree calls
-  guessed.
+- Each event is placed inside the branch where it happened.
+- Each line joins its two events, and stays inside its branch all the way, through a fork's curve too.
+  Each branch joins its parent, if the parent is shown.
+- `--trim` keeps just the branches that have a sampled gene, a duplication, a speciation or a loss. They
+  make one tree, which starts where the family begins. Without `--trim`, every branch is kept.
+- An event counts as a guess if it's a guessed ancestor of the chosen tree, and never otherwise.
 
-The proofs begin after the files are read and the gene tree is chosen, and stop at the counts and
-coordinates, before those are written as text. They say what's true of a run that finishes, and not
-that every run does.
+The proofs cover the counts and the positions that the program works out. **Reading your files, choosing
+the best gene tree, and writing the SVG and the table are only tested.** Nor is it proved that every run
+finishes.
 
-That a tree is well formed, and that each gene has a living species, is checked on every run. That
-the chosen tree has each of your genes once, and every branch that isn't weak, is checked on every run
-that has a choice to make.
+Every run checks that both trees are well formed, and that each gene has a living species. A run that
+has a choice of gene trees also checks that the chosen one has each of your genes once, and every branch
+that isn't weak. Working out which branches are weak, and which ancestors are guessed, is only tested.
 
 ## What's only tested
 
