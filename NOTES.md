@@ -1,12 +1,7 @@
 # Notes
 
 ## Open questions about the spec
-- **May `--trim` leave out a branch in which the gene was lost?** The ticket leaves out every species
-  with no gene, and every ancestor of only such species. But below the branch where the family begins,
-  each such group has a loss in its top branch, and rule 6 says that every event is marked where it
-  happened. The ticket doesn't name that rule, so we keep that one branch, and leave out all below it.
-  A family that's scattered over the species tree therefore shows more than a tree cut down by hand
-  would, which hides those losses.
+None.
 
 ## Rules that must always hold
 In rules 1 to 12, my gene tree is the rooted tree of pairs that the program chose.
