@@ -447,3 +447,40 @@ test "a mistake in a part that would be left out is still refused" with scenario
     expect refused == run_command("species genes map --table")
   })
 }
+
+const four_species = "((A,B)X,(C,D)Y)Z;\n"
+const four_map = "a\tA\nb\tB\nc\tC\nd\tD\n"
+
+fn run_on_four(genes: Str, options: Str) -> CommandResult {
+  run_on(four_species, genes, four_map, options)
+}
+
+test "a gene tree that's marked [&U] is unrooted" with scenarios {
+  with_tool(() => {
+    expect run_on_four("[&W 1] [&U] (a,(b,(c,d)));\n", "--tree") == printed_tree("((a,b),(c,d))?;")
+  })
+}
+
+test "a species tree that's marked [&U] is refused" with scenarios {
+  with_tool(() => {
+    expect table_for("[&u](A,(B,(C,D)));\n", "((a,b),(c,d));\n", four_map) == refusal(
+      1,
+      "species: line 1, column 5: this tree is marked as unrooted, but a species tree must be rooted",
+    )
+  })
+}
+
+test "[&U] inside a tree is an ordinary comment" with scenarios {
+  with_tool(() => {
+    map = "a\t\tA\nb\tB\t\n\tc\t\t\tC\nd D\n"
+    expect table_for(four_species, "[&R](a,[&U](b,(c,d)));\n", map) == printed_table([
+      "A|2|0|1|1",
+      "B|2|0|1|1",
+      "X|2|0|0|2",
+      "C|1|0|0|1",
+      "D|1|0|0|1",
+      "Y|2|0|1|1",
+      "Z|1|1|0|2",
+    ])
+  })
+}
