@@ -1,4 +1,5 @@
 """Helpers for the scripts that draw random families with $PROGRAM, and read the SVG back."""
+import collections
 import os
 import random
 import re
@@ -20,11 +21,25 @@ def newick(tree):
 def draw(species, genes, homes, options=()):
     """Takes two trees in Newick format and each gene's species, and returns the SVG's root."""
     gene_map = "".join("%s\t%s\n" % pair for pair in homes.items())
-    inputs = {"species": species, "genes": genes, "map": gene_map}
-    for name, text in inputs.items():
+    write_inputs(species, genes, gene_map)
+    return ElementTree.fromstring(run_again(options))
+
+
+def write_inputs(species, genes, gene_map):
+    for name, text in {"species": species, "genes": genes, "map": gene_map}.items():
         with open(name, "w", encoding="utf-8") as file:
             file.write(text)
-    return ElementTree.fromstring(run_again(options))
+
+
+Run = collections.namedtuple("Run", "exit_code stdout stderr")
+
+
+def run_on(species, genes, gene_map, options):
+    """Takes the text of the three files, and returns all that a run says, even if it's refused."""
+    write_inputs(species, genes, gene_map)
+    command = [os.environ["PROGRAM"], "species", "genes", "map", *options]
+    done = subprocess.run(command, capture_output=True, encoding="utf-8")
+    return Run(done.returncode, done.stdout, done.stderr)
 
 
 def run_again(options):
