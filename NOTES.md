@@ -26,6 +26,7 @@ In rules 1 to 12, my gene tree is the rooted tree of pairs that the program chos
 15. The picture, the table and `--tree` all show the same tree.
 16. With `--trim`, every species that has one of my genes is still shown, with all of its genes.
 17. With `--trim`, the picture and the table show the same branches.
+18. A gene tree marked `[&U]` gets the same output as it does unmarked with `--unrooted`.
 
 ## Other rules that a user would notice
 - Species are drawn in the order in which they're written. Only gene lines are reordered, and a tie
@@ -34,6 +35,8 @@ In rules 1 to 12, my gene tree is the rooted tree of pairs that the program chos
 - Parentheses around a single child add no branch. A species ancestor with no name takes the nearest
   name from those that hold it alone. An ancestor that has a name keeps it, and so does a tip.
 - The final semicolon is optional, and a second tree in a file is refused.
+- The mark `[&U]` has to be a whole comment, so `[&U ]` and `[&U,x]` aren't marks. Comments don't nest,
+  so nor is `[x [&U]`. A tree with both `[&U]` and `[&R]` is unrooted.
 - A name can't have a control character in it. One with spaces needs quotes in Newick, and a gene
   that has one needs a tab after it in the map. Spaces at the ends of a name are dropped, even in
   quotes.

@@ -19,7 +19,10 @@ call it `NAME (ancestor of A and B)`. With `--tree` it writes the gene tree that
 
 - **The species tree and the gene tree** are in Newick format. Each has to give each tip a different
   name. The species tree has to be rooted, and fork only in two. Branch lengths and `[comments]` are
-  ignored.
+  ignored, apart from this one:
+- **`[&U]` or `[&u]`** before a tree's first parenthesis or name marks it as unrooted. Spaces and other
+  comments may come before or after it. A gene tree with the mark is read as with `--unrooted`, and a
+  species tree with it is refused. Anywhere else it's an ordinary comment, and `[&R]` changes nothing.
 - **The map** has a line for each gene: its name, a tab or spaces, and its species. Genes that aren't
   in the tree are skipped. So is a line that begins with `#`, unless it lists a gene whose name does.
   It may come from a spreadsheet that's saved with tabs: the first two columns that aren't blank are
@@ -56,8 +59,8 @@ A gene tree may be unrooted, and have support values and forks of three or more.
 a rooted tree of pairs that has every branch of your file that isn't weak.
 
 - **A fork of three or more** may be resolved in any way.
-- **The root** may go anywhere if the top fork has three or more children, or with `--unrooted`. The
-  two sides of a top pair are then one branch.
+- **The root** may go anywhere if the top fork has three or more children, if the tree is marked
+  `[&U]`, or with `--unrooted`. The two sides of a top pair are then one branch.
 - **With `--min-support N`,** a branch whose support is below N is weak, and may be given up. A support
   is an ancestor's label that's a number, or several joined by slashes, of which the last counts. If a
   branch has several labels, the lowest counts. A tip's branch, or one with no support, is never weak.
@@ -124,6 +127,8 @@ that isn't weak. Working out which branches are weak, and which ancestors are gu
 ## What's only tested
 
 - Reading the files, refusing wrong ones, and never overwriting one.
+- That a gene tree marked `[&U]` gets the same output as with `--unrooted`, and that no other comment
+  changes a run. test/unrooted.py puts random comments in random files.
 - That each gene gets the species that the map gives it, however either file spells that species.
 - What each ancestor is called, and that labels and parentheses around a single child never change a
   count, unless a support makes a gene branch weak. test/labels.py compares short labels, and random

@@ -6,7 +6,8 @@ import ./family { Family, tips_by_name }
 import ./support
 import ./tree { Builder, Fork, Node, Tree }
 
-// What the command line allows. No support is below 0, so by default no branch is weak.
+// How far the chosen tree may differ from the file's. No support is below 0, so by default no
+// branch is weak.
 pub data Rules { is_unrooted: Bool = false, min_support: F64 = 0.0 }
 
 // Returns the support of the branch above a node, if that makes it weak.

@@ -3,7 +3,7 @@ import ./samples { family_of }
 
 fn labeled(file: Str, chosen: Str) -> Text? {
   family = family_of("A;", file)
-  newick.write((try Branches(family, Rules {}).label(newick.parse(chosen, :genes))).genes)
+  newick.write((try Branches(family, Rules {}).label(newick.parse(chosen, :genes).tree)).genes)
 }
 
 test "a branch is found by its genes, in any order" {
@@ -17,10 +17,10 @@ test "a tree that lacks a gene or a branch is never returned" {
 }
 
 test "with no root, a branch is found from either side, and a tip's name isn't its support" {
-  genes = newick.parse("(1,2,(3,4)80);", :genes)
-  family = Family(newick.parse("A;", :species), genes, "1 A\n2 A\n3 A\n4 A")
+  genes = newick.parse("(1,2,(3,4)80);", :genes).tree
+  family = Family(newick.parse("A;", :species).tree, genes, "1 A\n2 A\n3 A\n4 A")
   written = Branches(family, Rules {})
-  labeled = written.label(newick.parse("(4,(3,(2,1)));", :genes)) else panic("it's allowed")
+  labeled = written.label(newick.parse("(4,(3,(2,1)));", :genes).tree) else panic("it's allowed")
   expect newick.write(labeled.genes) == "(4,(3,(2,1)80))?;\n"
-  expect written.label(newick.parse("(4,(2,(3,1)));", :genes)) is none
+  expect written.label(newick.parse("(4,(2,(3,1)));", :genes).tree) is none
 }

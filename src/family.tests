@@ -3,8 +3,8 @@ import ./newick
 
 // Returns the species of each gene, or why the map was refused.
 fn homes_from(map: Str) -> Text {
-  species = newick.parse("((Cat,'Red fox')Carnivores,Mouse);", :species)
-  genes = newick.parse("((a,b)ab,'c 1');", :genes)
+  species = newick.parse("((Cat,'Red fox')Carnivores,Mouse);", :species).tree
+  genes = newick.parse("((a,b)ab,'c 1');", :genes).tree
   family = Family(species, genes, map) catch e { return e.message() }
   family.homes.filter_map(home => home).map(home => species.nodes[home].name).join(",")
 }
@@ -103,8 +103,8 @@ test "whatever their names, genes get the species that the map gives" (
     return
   }
 
-  species_tree = newick.parse(pair_of(species), :species)
-  gene_tree = newick.parse(pair_of(genes), :genes)
+  species_tree = newick.parse(pair_of(species), :species).tree
+  gene_tree = newick.parse(pair_of(genes), :genes).tree
   gaps: [Letter?; 3] = [none, :space, :underscore]
   for gap in gaps {
     listed = species_names.map(name => respelled(name, gap))

@@ -9,7 +9,7 @@ import ./choice
 import ./family { Family }
 import ./history
 import ./ledger
-import ./newick
+import ./newick { Parsed }
 import ./picture
 import ./scope { Scope }
 import ./support
@@ -66,7 +66,7 @@ fn read_text(file: cli.File) -> Text {
   text.trim_prefix("\u{feff}")  // Some editors begin a file with a byte-order mark.
 }
 
-fn read_tree(file: cli.File, subject: newick.Subject) -> Tree {
+fn read_tree(file: cli.File, subject: newick.Subject) -> Parsed {
   text = read_text(file)
   newick.parse(text, subject) catch e {
     message = "{file.text()}: line {e.line}, column {e.column}: {e.message}"
@@ -74,9 +74,7 @@ fn read_tree(file: cli.File, subject: newick.Subject) -> Tree {
   }
 }
 
-fn read_family(options: Options) -> Family {
-  species = read_tree(options.species, :species)
-  genes = read_tree(options.genes, :genes)
+fn read_family(options: Options, take species: Tree, take genes: Tree) -> Family {
   map = read_text(options.map)
   Family(species, genes, map) catch e {
     fail Failure { problem: :wrong_input, message: "{options.map.text()}: {e.message()}" }
@@ -107,9 +105,15 @@ fn show(options: Options, family: Family) -> Text {
 }
 
 fn run(options: Options) {
-  rules = Rules { is_unrooted: options.unrooted, min_support: options.min_support?.value else 0.0 }
-  chosen = choice.choose(read_family(options), rules)
-  write_output(options, show(options, chosen))
+  species = read_tree(options.species, :species)
+  genes = read_tree(options.genes, :genes)
+  rules = Rules {
+    is_unrooted: options.unrooted or genes.is_marked_unrooted,
+    min_support: options.min_support?.value else 0.0,
+  }
+
+  family = read_family(options, take species.tree, take genes.tree)
+  write_output(options, show(options, choice.choose(family, rules)))
 }
 
 fn main() -> u8 {

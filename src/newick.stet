@@ -10,9 +10,13 @@ const name_enders = ascii_set("()[]':;, \t\r\n")
 // What a tree's tips are, which decides how its names are read.
 pub type Subject = species | genes
 
-// Branch lengths and [comments] are read and dropped. Every tip needs a name of its own.
+// A file's tree, and what else the file says about it.
+pub data Parsed { tree: Tree, is_marked_unrooted: Bool }
+
+// Branch lengths and [comments] are dropped, except for a leading [&U]. Every tip needs a name of
+// its own.
 // A gene fork of three or more becomes pairs in its written order, with guessed ancestors.
-pub fn parse(text: Str, subject: Subject) -> Tree {
+pub fn parse(text: Str, subject: Subject) -> Parsed {
   var input = scan.new(text, scan.Comments { open: "[", close: "]" })
   var builder = Builder(), tip_names = Set<Text>()
 
@@ -20,6 +24,11 @@ pub fn parse(text: Str, subject: Subject) -> Tree {
   var open = List<Bool>()
 
   if input.skip_to_token() is none { fail input.error("expected a tree") }
+  is_marked_unrooted = has_unrooted_mark(input.text_since(0))
+  if is_marked_unrooted and subject is :species {
+    fail input.error("this tree is marked as unrooted, but a species tree must be rooted")
+  }
+
   loop {
     while input.eat_token("(") { open.push(false) }
     builder.add_tip(read_tip(edit input, subject, edit tip_names))
@@ -53,7 +62,12 @@ pub fn parse(text: Str, subject: Subject) -> Tree {
   _ = input.eat_token(";")
   if input.skip_to_token() is not none { fail input.error("expected nothing after the tree") }
 
-  builder.finish()
+  Parsed { tree: builder.finish(), is_marked_unrooted }
+}
+
+// `lead` is the spaces and comments before a tree. Comments don't nest, so each ] ends one.
+fn has_unrooted_mark(lead: Str) -> Bool {
+  lead.split(']').any(comment => comment.trim_start().equals_no_case_ascii("[&U"))
 }
 
 // A tip always has a name already. A gene ancestor keeps the lowest support on its branch.

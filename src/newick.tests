@@ -6,7 +6,7 @@ fn written(tree: Tree, at: Size) -> Text {
 
 // Returns the tree in its plainest form, or where and why it was refused.
 fn reread(text: Str, subject: Subject = :genes) -> Text {
-  tree = parse(text, subject) catch e { return "{e.line}:{e.column} {e.message}" }
+  tree = parse(text, subject).tree catch e { return "{e.line}:{e.column} {e.message}" }
   written(tree, tree.root())
 }
 
@@ -15,6 +15,13 @@ test "names are kept, and lengths, comments and spaces are dropped" {
   expect reread("[&R] ( (a:1e-3 , b:-2[&&NHX:S=x])95:0.5,\r\n c ):0;\n") == "((a,b)95,c)"
   expect reread("('Homo sapiens','it''s (odd), no?')") == "(Homo sapiens,it's (odd), no?)"
   expect reread("(Hbα,β_2|x);") == "(Hbα,β_2|x)"
+}
+
+test "only a whole comment before the tree marks it as unrooted" {
+  marked = each("[&U](a,b)", "[&u]a", " [&W 1]\n[&U] [&R] 'a'", "[[][&U]((a,b))")
+  expect parse(marked, :genes).is_marked_unrooted
+  unmarked = each("[&R](a,b)", "([&U]a,b)", "a[&U]", "a;[&U]", "'[&U]'", "[x [&U]a", "[&U ]a")
+  expect not parse(unmarked, each(Subject.all)).is_marked_unrooted
 }
 
 test "a tree may be one tip, and an only child takes its parent's place" {
@@ -72,18 +79,18 @@ test "a larger gene fork is read as pairs with guessed ancestors" {
 test "a deep tree doesn't overflow the stack" {
   var text = "(".repeat(50_000) + "first"
   for number in 0..50_000 { text.add(",t{number})") }
-  expect parse(text, :genes).nodes[0].depth == 50_000
+  expect parse(text, :genes).tree.nodes[0].depth == 50_000
 }
 
 test "damaged text is refused, or read as a whole tree" (position: u8, new_byte: u8?) {
   var bytes = copy "[c]((a:1,'b''c')x:2.5,(d,(e)));".bytes
   at = Int(position) % bytes.size
   if new_byte is some(byte) { bytes[at] = byte } else { bytes.truncate(at) }
-  tree = parse(bytes.utf8_lossy(), each(Subject.all)) catch _ { return }
+  tree = parse(bytes.utf8_lossy(), each(Subject.all)).tree catch _ { return }
   expect tree.size() == 2 * tree.nodes.count(node => node.fork is none) - 1
 }
 
-fn rewritten(text: Str) -> Text { write(parse(text, :genes)) }
+fn rewritten(text: Str) -> Text { write(parse(text, :genes).tree) }
 
 test "a gene tree is written with its supports, and no lengths or other labels" {
   expect rewritten("(((a:1,b)'80/95%':2,(c,d)cd)1e-3,e)100;") == "(((a,b)80/95%,(c,d))1e-3,e);\n"
@@ -102,6 +109,6 @@ test "a name is quoted only if it has to be" {
 }
 
 test "any name that's written reads back the same" (name: Text) {
-  tree = parse("(a,'{name.replace("'", "''")}');", :genes) catch _ { return }
-  expect parse(write(tree), :genes) == tree
+  tree = parse("(a,'{name.replace("'", "''")}');", :genes).tree catch _ { return }
+  expect parse(write(tree), :genes).tree == tree
 }

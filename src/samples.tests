@@ -5,10 +5,10 @@ import ./newick
 
 // Each gene is from the species that its first letter names, so a1 and a2 are from A.
 pub fn family_of(species: Str, genes: Str) -> Family {
-  gene_tree = newick.parse(genes, :genes)
+  gene_tree = newick.parse(genes, :genes).tree
   tips = gene_tree.nodes.filter(node => node.fork is none)
   map = tips.map(tip => "{tip.name} {tip.name.first_bytes(1).upper_ascii()}").join("\n")
-  Family(newick.parse(species, :species), gene_tree, map)
+  Family(newick.parse(species, :species).tree, gene_tree, map)
 }
 
 type SpeciesCount = Int where 1 <= it <= 7
