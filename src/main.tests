@@ -484,3 +484,19 @@ test "[&U] inside a tree is an ordinary comment" with scenarios {
     ])
   })
 }
+
+fn with_warnings(run: CommandResult, messages: [Str]) -> CommandResult {
+  stderr = messages.map(message => "genetrees: warning: genes: {message}\n").join("")
+  CommandResult { ..run, stderr }
+}
+
+const wrong_scale =
+  "its supports seem to run from 0 to 1, so a --min-support above 1 makes them " + "all weak"
+
+test "a minimum support on the wrong scale gets a warning" with scenarios {
+  with_tool(() => {
+    highest = each("0.99", "1.000")
+    expect run_on_four("((a,c)0.99,(b,d){highest});\n", "--min-support 70 --tree")
+      == with_warnings(printed_tree("((a,b)?,(c,d)?);"), [wrong_scale])
+  })
+}
