@@ -16,16 +16,16 @@ def support(label):
         return float(label.split("/")[-1].rstrip("%"))
 
 
-def random_file(genes, fork_chance):
+def random_file(genes, fork_chance, labels=LABELS):
     if len(genes) == 1:
         node = genes[0]
     else:
         count = random.randint(2, len(genes)) if random.random() < fork_chance else 2
         cuts = [0, *sorted(random.sample(range(1, len(genes)), count - 1)), len(genes)]
-        node = [random_file(genes[a:b], fork_chance) for a, b in zip(cuts, cuts[1:])]
-        node.append(random.choice(LABELS))
+        node = [random_file(genes[a:b], fork_chance, labels) for a, b in zip(cuts, cuts[1:])]
+        node.append(random.choice(labels))
     while random.random() < 0.1:
-        node = [node, random.choice(LABELS)]
+        node = [node, random.choice(labels)]
     return node
 
 

@@ -1,0 +1,75 @@
+#!/usr/bin/env python3
+"""Checks that $PROGRAM warns in just the cases that it should, by a plain model of the rules."""
+import collections
+import os
+import random
+
+from choosing import Model, file_text, random_file, read_pairs
+from drawing import newick, random_tree, run_on
+
+# What each kind of warning has to say, in the order in which they come.
+SAYS = {"wrong scale": "seem to run from 0 to 1"}
+
+FRACTIONS = ["0", "0.5", "0.99", "1", "1.000", "1%", "1e-3", "80/0.9"]
+PERCENTAGES = ["1.001", "40", "95%", "0.9/87", "1e999"]
+NO_SUPPORTS = ["", "", ":0.1[40]", "Node1/40", "95/", "1.2.3"]
+
+
+def expected_warnings(model, min_support):
+    """A branch's support is the lowest of its labels'. The model has none for a tip's branch."""
+    supports = [min(found)[0] for found in model.supports.values() if found]
+    applies = {
+        "wrong scale": min_support is not None and min_support > 1 and supports and max(supports) <= 1,
+    }
+    return [kind for kind in SAYS if applies[kind]]
+
+
+def assert_warns(run, kinds):
+    assert run.exit_code == 0, run
+    lines = run.stderr.splitlines()
+    assert len(lines) == len(kinds), "expected %s, and got %s" % (kinds, lines)
+    for line, kind in zip(lines, kinds):
+        assert line.startswith("genetrees: warning: genes: ") and SAYS[kind] in line, line
+
+
+seen = collections.Counter()
+for seed in range(1500):
+    random.seed(seed)
+    names = ["S%d" % number for number in range(random.randint(1, 4))]
+    homes = {"g%d" % number: random.choice(names) for number in range(random.randint(1, 7))}
+    labels = [random.choice(random.choice([FRACTIONS, PERCENTAGES, NO_SUPPORTS])) for _ in range(3)]
+    species, file = random_tree(names), random_file(list(homes), random.choice([0, 0.5]), labels)
+    mark, unrooted = random.choice([("", []), ("", []), ("[&U]", []), ("", ["--unrooted"])])
+    min_support = random.choice([None, 0, 0.7, 1, 1.0001, 70, 70])
+    gene_map = "".join("%s\t%s\n" % pair for pair in homes.items())
+    files = newick(species), mark + file_text(file), gene_map
+    options = unrooted + ([] if min_support is None else ["--min-support", str(min_support)])
+    print(seed, files, options)
+
+    model = Model(species, file, homes, bool(mark or unrooted), min_support or 0)
+    kinds = expected_warnings(model, min_support)
+    seen.update(kinds or ["none"])
+
+    # A warning is no part of the output, and the tree is still labeled as the model says.
+    printed = run_on(*files, options + ["--tree"])
+    assert_warns(printed, kinds)
+    assert printed.stdout == model.text(read_pairs(printed.stdout)) + ";\n"
+
+    # The table and the picture get the same warnings, whether they're printed or saved.
+    options += random.choice([[], ["--table"], ["--trim"]])
+    printed, saved = run_on(*files, options), run_on(*files, options + ["-o", "saved"])
+    assert_warns(printed, kinds)
+    assert saved == printed._replace(stdout="") and "warning" not in printed.stdout
+    with open("saved", encoding="utf-8") as output:
+        assert output.read() == printed.stdout
+    os.remove("saved")
+
+    # A run that's refused gives only its reason, however late that's found.
+    if kinds:
+        for exit_code, refused in [(1, run_on(*files[:2], gene_map + "no_species\n", options)),
+                                   (2, run_on(*files, options + ["-o", "genes"])),
+                                   (3, run_on(*files, options + ["-o", "gone/saved"]))]:
+            assert (refused.exit_code, refused.stdout) == (exit_code, ""), refused
+            assert refused.stderr.count("\n") == 1 and "warning" not in refused.stderr, refused
+
+assert all(seen[kind] >= 50 for kind in [*SAYS, "none"]), seen
