@@ -27,6 +27,7 @@ In rules 1 to 12, my gene tree is the rooted tree of pairs that the program chos
 16. With `--trim`, every species that has one of my genes is still shown, with all of its genes.
 17. With `--trim`, the picture and the table show the same branches.
 18. A gene tree marked `[&U]` gets the same output as it does unmarked with `--unrooted`.
+19. I'm warned in just the cases that README.md lists, and a warning never changes my output.
 
 ## Other rules that a user would notice
 - Species are drawn in the order in which they're written. Only gene lines are reordered, and a tie
@@ -63,6 +64,9 @@ In rules 1 to 12, my gene tree is the rooted tree of pairs that the program chos
   and that gives the branch its place among equal supports.
 - In an unrooted tree, the other side of a tip's branch is that same branch. So it's in the file, has
   no support and is never weak.
+- A warning about supports goes by each branch's one support. So the root's label doesn't count, nor
+  does one on a tip's branch, nor a higher one on the same branch.
+- Warnings come after the output has been written, so a run whose output is lost or cut off gives none.
 - `--tree` quotes a name that has a space or one of `()[]':;,` in it. An underscore needs no quotes.
 - The legend's counts of duplications and speciations include the guessed ones.
 - The table and the hover text call an ancestor with no name "ancestor of A and B", after the first

@@ -79,11 +79,23 @@ Bear in mind that:
 - **Fitting the gene tree to the species tree can hide real events.** A real duplication or loss
   disappears if another root, or giving up a weak branch, explains the genes without it.
 - **N has to be on the file's own scale.** Nothing is rescaled, so `80/95%` is 95. If your supports run
-  from 0 to 1, write `0.7`, since `70` would make them all weak.
+  from 0 to 1, write `0.7`, since `70` would make them all weak. That mistake gets a warning, but
+  `0.7` for supports that run to 100 doesn't.
 
 Choosing for 1,000 genes in 200 species takes under a second, even if every branch is weak. Far larger
 families can be slow: 10,000 genes whose branches are all weak take about 15 seconds, and 100,000
 unrooted ones with a third weak take from seconds to minutes.
+
+## Warnings
+
+A valid gene file may still not be read as you meant. You're warned in just these cases:
+
+- **N seems to be on the wrong scale.** The N of `--min-support` is above 1, and the tree's branches have
+  supports, but none above 1.
+
+A warning is one line on standard error, with the word `warning` and the gene file's name. Each kind
+comes at most once, whether the run writes the picture, the table or the tree. It changes neither the
+output nor the exit code. A run that's refused gives only its reason.
 
 ## Reading the picture
 
@@ -129,6 +141,7 @@ that isn't weak. Working out which branches are weak, and which ancestors are gu
 - Reading the files, refusing wrong ones, and never overwriting one.
 - That a gene tree marked `[&U]` gets the same output as with `--unrooted`, and that no other comment
   changes a run. test/unrooted.py puts random comments in random files.
+- Which runs get a warning, and what it says. test/warned.py compares random files with a plain model.
 - That each gene gets the species that the map gives it, however either file spells that species.
 - What each ancestor is called, and that labels and parentheses around a single child never change a
   count, unless a support makes a gene branch weak. test/labels.py compares short labels, and random

@@ -67,6 +67,18 @@ fn replaces(later: Node, earlier: Node) -> Bool {
   earlier.fork is not none and (later.fork is none or support.is_lower(later.name, earlier.name))
 }
 
+// Lists the file's branches that aren't tips' branches, each as the node whose label it has.
+pub fn inner(genes: Tree, rules: Rules) -> List<Size> {
+  nodes = genes.nodes
+  joined = if rules.is_unrooted { top_pair(genes) } else { none }
+  spare_side = joined.map(pair => {
+    if replaces(nodes[pair.lower], nodes[pair.upper]) { pair.upper } else { pair.lower }
+  })
+
+  below_root = List.filled_by(genes.root(), at => Size(at))
+  below_root.filter(at => not genes.is_tip(at) and not nodes[at].is_guessed and at != spare_side)
+}
+
 // `by_group` has each branch of the file, as the node whose label it has.
 pub type Branches {
   file: read Family,

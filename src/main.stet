@@ -14,6 +14,7 @@ import ./picture
 import ./scope { Scope }
 import ./support
 import ./tree { Tree }
+import ./warnings { Warning }
 
 // Draws a gene tree inside a species tree as SVG, with its duplications and losses.
 data Options {
@@ -104,7 +105,15 @@ fn show(options: Options, family: Family) -> Text {
   if options.as_table { ledger.as_table(inferred, scope) } else { picture.draw(inferred, scope) }
 }
 
+fn warn(file: cli.File, warning: Warning) {
+  line = system.unquoted_line("{file.text()}: {warning.message()}")
+  Log.line("genetrees: warning: {line}")
+}
+
 fn run(options: Options) {
+  // A run that's refused gives only its reason.
+  claim if fails { warn never called }
+
   species = read_tree(options.species, :species)
   genes = read_tree(options.genes, :genes)
   rules = Rules {
@@ -113,7 +122,14 @@ fn run(options: Options) {
   }
 
   family = read_family(options, take species.tree, take genes.tree)
+  var found = List<Warning>()
+  if options.min_support is not none
+      and warnings.about_supports(family.genes, rules) is some(warning) {
+    found.push(warning)
+  }
+
   write_output(options, show(options, choice.choose(family, rules)))
+  for warning in found { warn(options.genes, warning) }
 }
 
 fn main() -> u8 {

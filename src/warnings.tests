@@ -1,0 +1,18 @@
+import ./newick
+
+fn about(genes: Str, min_support: F64 = 70.0, is_unrooted: Bool = false) -> Warning? {
+  about_supports(newick.parse(genes, :genes).tree, Rules { is_unrooted, min_support })
+}
+
+test "the scale is wrong if the minimum is above 1, and no support is" {
+  expect about("((a,b)1,(c,d));", min_support: 1.01) == :wrong_scale
+  expect about("((a,b)1,(c,d));", min_support: 1.0) is none
+  expect about("((a,b)1.01,(c,d)0.5);") is none
+}
+
+test "a number that isn't a branch's support doesn't hide the wrong scale" {
+  genes = each("((a,b)0.9,c)100;", "((a,b)0.9,(95)95);", "((a,b)95/0.9,c);", "(((a,b)95)0.9,c);")
+  expect about(genes) == :wrong_scale
+  expect about(each("((a,b)95,(c,d)0.9);", "(((a,b)0.9,c)95,d);"), is_unrooted: true)
+    == :wrong_scale
+}
