@@ -500,3 +500,18 @@ test "a minimum support on the wrong scale gets a warning" with scenarios {
       == with_warnings(printed_tree("((a,b)?,(c,d)?);"), [wrong_scale])
   })
 }
+
+const no_supports = "no branch has a support, so --min-support has no effect; write each one as a "
+  + "number right after its closing parenthesis, as in (a,b)95:0.1"
+
+test "a minimum support that finds no supports gets a warning" with scenarios {
+  with_tool(() => {
+    genes = each("((a,c):0.1[40],(b,d):0.1[40]);\n", "((a,c)Node1/40,(b,d)Node2/40);\n")
+    rows = [
+      "A|2|0|1|1", "B|2|0|1|1", "X|2|0|0|2", "C|2|0|1|1", "D|2|0|1|1", "Y|2|0|0|2", "Z|1|1|0|2",
+    ]
+    expect run_on_four(genes, "--min-support 70 --table")
+      == with_warnings(printed_table(rows), [no_supports])
+    expect run_on_four(genes, "--table") == printed_table(rows)
+  })
+}
