@@ -8,7 +8,7 @@ from choosing import Model, file_text, random_file, read_pairs
 from drawing import newick, random_tree, run_on
 
 # What each kind of warning has to say, in the order in which they come.
-SAYS = {"wrong scale": "seem to run from 0 to 1"}
+SAYS = {"wrong scale": "seem to run from 0 to 1", "no supports": "(a,b)95"}
 
 FRACTIONS = ["0", "0.5", "0.99", "1", "1.000", "1%", "1e-3", "80/0.9"]
 PERCENTAGES = ["1.001", "40", "95%", "0.9/87", "1e999"]
@@ -18,8 +18,11 @@ NO_SUPPORTS = ["", "", ":0.1[40]", "Node1/40", "95/", "1.2.3"]
 def expected_warnings(model, min_support):
     """A branch's support is the lowest of its labels'. The model has none for a tip's branch."""
     supports = [min(found)[0] for found in model.supports.values() if found]
+    sides = [branch if model.unrooted else [branch] for branch in model.supports]
+    all_are_tips = all(any(len(genes) == 1 for genes in branch) for branch in sides)
     applies = {
         "wrong scale": min_support is not None and min_support > 1 and supports and max(supports) <= 1,
+        "no supports": min_support is not None and not supports and not all_are_tips,
     }
     return [kind for kind in SAYS if applies[kind]]
 
@@ -37,7 +40,8 @@ for seed in range(1500):
     random.seed(seed)
     names = ["S%d" % number for number in range(random.randint(1, 4))]
     homes = {"g%d" % number: random.choice(names) for number in range(random.randint(1, 7))}
-    labels = [random.choice(random.choice([FRACTIONS, PERCENTAGES, NO_SUPPORTS])) for _ in range(3)]
+    styles = random.choices([FRACTIONS, PERCENTAGES, NO_SUPPORTS], weights=[2, 1, 3], k=3)
+    labels = [random.choice(style) for style in styles]
     species, file = random_tree(names), random_file(list(homes), random.choice([0, 0.5]), labels)
     mark, unrooted = random.choice([("", []), ("", []), ("[&U]", []), ("", ["--unrooted"])])
     min_support = random.choice([None, 0, 0.7, 1, 1.0001, 70, 70])
