@@ -66,6 +66,7 @@ In rules 1 to 12, my gene tree is the rooted tree of pairs that the program chos
   no support and is never weak.
 - A warning about supports goes by each branch's one support. So the root's label doesn't count, nor
   does one on a tip's branch, nor a higher one on the same branch.
+- `--min-support 0` makes no branch weak, but still gets the warning if no branch has a support.
 - Warnings come after the output has been written, so a run whose output is lost or cut off gives none.
 - `--tree` quotes a name that has a space or one of `()[]':;,` in it. An underscore needs no quotes.
 - The legend's counts of duplications and speciations include the guessed ones.

@@ -92,6 +92,10 @@ A valid gene file may still not be read as you meant. You're warned in just thes
 
 - **N seems to be on the wrong scale.** The N of `--min-support` is above 1, and the tree's branches have
   supports, but none above 1.
+- **`--min-support` finds no supports.** The option is given, and no branch has one. Write them as in
+  `(a,b)95:0.1`. Supports in comments, as in `(a,b):0.1[95]`, aren't read, and a label such as `Node1/95`
+  gives none. There's no warning if all branches are tips' branches, as with two genes, or three
+  unrooted.
 
 A warning is one line on standard error, with the word `warning` and the gene file's name. Each kind
 comes at most once, whether the run writes the picture, the table or the tree. It changes neither the

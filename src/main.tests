@@ -296,7 +296,7 @@ test "the minimum support has to be a number, zero or more" with scenarios {
   with_tool(() => {
     for good in ["0", "0.95", ".5", "1e-3", "70%"] {
       expect run_command("species genes map --table --min-support {good}")
-        == CommandResult { stdout: table_text }
+        == with_warnings(CommandResult { stdout: table_text }, [no_supports])
     }
 
     for bad in ["-1", "-0.5", "x", "nan", "inf", "80/95", "1.2.3", ""] {
@@ -418,7 +418,7 @@ test "trimming doesn't change which gene tree is chosen" with scenarios {
         "Amniotes|1|0|0|1",
       ])
     expect run_on(seven_species, "((h,c)95/,(m,a)1.2.3);\n", map, "--trim --min-support 101 --tree")
-      == printed_tree("((h,c),(m,a));")
+      == with_warnings(printed_tree("((h,c),(m,a));"), [no_supports])
   })
 }
 

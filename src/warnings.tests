@@ -16,3 +16,15 @@ test "a number that isn't a branch's support doesn't hide the wrong scale" {
   expect about(each("((a,b)95,(c,d)0.9);", "(((a,b)0.9,c)95,d);"), is_unrooted: true)
     == :wrong_scale
 }
+
+test "a tree has no supports if none of its branches has one, whatever the minimum" {
+  genes = each("((a,b),c);", "((a,b)x/40,(c)40)40;", "(a,b,(c,d)[40]);")
+  expect about(genes, min_support: each(0.0, 70.0)) == :no_supports
+  expect about("(((a,b),c)90,d);", is_unrooted: true) == :no_supports
+  expect about("((a,b)0,(c,d));", min_support: 0.0) is none
+}
+
+test "a tree whose branches are all tips' needs no supports" {
+  expect about(each("a;", "(a,b);", "((a)1,b)1;", "(a,b,c);", "((a,b,c,d))1;")) is none
+  expect about(each("((a,b),c);", "(a,(b,c)1);", "((a,b,c),d);"), is_unrooted: true) is none
+}
