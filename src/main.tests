@@ -236,6 +236,8 @@ test "the map may come from a spreadsheet" with scenarios {
   with_tool(() => {
     map = "gene\tspecies\ttaxon\ra\tA\t9606\rb\t\tB\t\tC\r\nc C\r"
     expect table_for("((A,B)X,C)Y;\n", "((a,c),b);\n", map)
+      == refusal(1, "map: line 3: 'b' has no species in the column after it")
+    expect table_for("((A,B)X,C)Y;\n", "((a,c),b);\n", map.replace("b\t\tB", "b\tB"))
       == printed_table(["A|2|0|1|1", "B|2|0|1|1", "X|2|0|0|2", "C|2|0|1|1", "Y|1|1|0|2"])
     expect table_for("((A,B),C);\n", "((a,b),c);\n", "a\tA\t1\r\nb\tB\t2\rz\rc\tC\t3\r")
       == refusal(1, "map: line 3: expected a gene and its species")
@@ -513,5 +515,30 @@ test "a minimum support that finds no supports gets a warning" with scenarios {
     expect run_on_four(genes, "--min-support 70 --table")
       == with_warnings(printed_table(rows), [no_supports])
     expect run_on_four(genes, "--table") == printed_table(rows)
+  })
+}
+
+test "a blank species doesn't take the next column" with scenarios {
+  with_tool(() => {
+    map = "other\t\tB\na\t\tC\nb\tB\tA\nc\tC\tD\nd\tD\tC\n"
+    expect table_for(four_species, "((a,b),(c,d));\n", map)
+      == refusal(1, "map: line 2: 'a' has no species in the column after it")
+  })
+}
+
+test "a blank cell is harmless after the species, or for another gene" with scenarios {
+  with_tool(() => {
+    species = "((((Human,Mouse)Mammals,(Chicken,Anole)Reptiles)Amniotes,Frog)Tetrapods,"
+      + "Zebrafish)Vertebrates;\n"
+    map = "gene\tspecies\ttaxon\thit\rh\tHuman\t\tMouse\r\nother\t\t9031\rf Frog\r"
+    expect trimmed_table(species, "(h,f);\n", map) == printed_table([
+      "Human|1|0|0|1",
+      "Mouse|1|0|1|0",
+      "Mammals|1|0|0|1",
+      "Reptiles|1|0|1|0",
+      "Amniotes|1|0|0|1",
+      "Frog|1|0|0|1",
+      "Tetrapods|1|0|0|1",
+    ])
   })
 }
