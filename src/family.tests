@@ -116,3 +116,74 @@ test "whatever their names, genes get the species that the map gives" (
     expect Family(species_tree, gene_tree, sheet).homes == [1, 0, none]
   }
 }
+
+// What a row of a spreadsheet begins with.
+table Heading | text: Str | is_in_tree: Bool {
+  gene        | "a"       | true
+  hashed_gene | "#b"      | true
+  other_gene  | "z"       | false
+  comment     | "#note"   | false
+}
+
+table Cell | text: Str | is_filled: Bool {
+  cat      | "Cat"     | true
+  mouse    | "Mouse"   | true
+  empty    | ""        | false
+  spaces   | " \u{a0}" | false
+}
+
+type Cells = List<Cell> where it.size <= 3
+data SheetRow { is_indented: Bool, heading: Heading, cells: Cells }
+
+fn SheetRow.text(self) -> Text {
+  (if @is_indented { "\t" } else { "" })
+    + @heading.text
+    + @cells.map(cell => "\t{cell.text}").join("")
+}
+
+// The species of a and #b, or the start of the reason for refusing the rows.
+fn expected_from(rows: [SheetRow]) -> Text {
+  fills_three = rows.any(row => row.cells.count(cell => cell.is_filled) >= 2)
+  var homes = Map<Heading, Cell>()
+  for index, row in rows {
+    refusal = "line {index + 1}"
+    is_strict = fills_three and row.heading.is_in_tree
+    may_hold_species = if is_strict { row.cells.first_items(1) } else { row.cells[..] }
+    species = may_hold_species.first_where(cell => cell.is_filled) else {
+      if row.heading.text.starts_with("#") and not is_strict { continue }
+      return refusal
+    }
+
+    if row.heading.is_in_tree and homes.get_or_insert(row.heading, species) != species {
+      return refusal
+    }
+  }
+
+  first = homes.get(:gene) else return "no species is given for 'a'"
+  second = homes.get(:hashed_gene) else return "no species is given for '#b'"
+  "{first.text},{second.text}"
+}
+
+// The other row may come first or last, and may be the only one that fills three columns.
+test "in a map that fills three columns, a species only comes from the column after its gene" (
+  first: Cells,
+  second: Cells,
+  is_indented: Bool,
+  other: SheetRow,
+) {
+  var rows: List<SheetRow> = [
+    SheetRow { is_indented, heading: :gene, cells: first },
+    SheetRow { is_indented: false, heading: :hashed_gene, cells: second },
+  ]
+  rows.insert(each(0, 2), other)
+
+  species = newick.parse("(Cat,Mouse);", :species).tree
+  genes = newick.parse("(a,#b);", :genes).tree
+  family = Family(species, genes, rows.map(row => row.text()).join("\n")) catch e {
+    expect e.message().cut(':').0 == expected_from(rows)
+    return
+  }
+
+  homes = family.homes.filter_map(home => home).map(home => species.nodes[home].name)
+  expect homes.join(",") == expected_from(rows)
+}
