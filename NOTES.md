@@ -28,6 +28,8 @@ In rules 1 to 12, my gene tree is the rooted tree of pairs that the program chos
 17. With `--trim`, the picture and the table show the same branches.
 18. A gene tree marked `[&U]` gets the same output as it does unmarked with `--unrooted`.
 19. I'm warned in just the cases that README.md lists, and a warning never changes my output.
+20. In a map that fills three columns or more, a gene's species never comes from beyond the column
+    after it.
 
 ## Other rules that a user would notice
 - Species are drawn in the order in which they're written. Only gene lines are reordered, and a tie
@@ -42,9 +44,12 @@ In rules 1 to 12, my gene tree is the rooted tree of pairs that the program chos
   that has one needs a tab after it in the map. Spaces at the ends of a name are dropped, even in
   quotes.
 - A map may repeat a line, but may not give a gene in the tree two species.
-- On a map's line with tabs, the gene and its species are the first two columns that aren't blank. A
-  column of underscores isn't blank. With no tab, all that follows the gene is the species. A tab at
-  either end of a line counts, so `h1 Human` and then a tab is a gene with no species.
+- On a map's line with tabs, the gene is the first column that isn't blank. A column of underscores
+  isn't blank. With no tab, all that follows the gene is the species, in any map. A tab at either end of
+  a line counts, so `h1 Human` and then a tab is a gene with no species.
+- A heading, a `#` comment or another gene's line can be the one that fills three columns. Every line
+  for a gene in the tree then needs its species in the next column, even if another line gives it, or
+  the gene's name begins with `#`.
 - A map's line ends in LF, CRLF or CR, and each counts as one line in a message. A line with a gene
   and no species is refused, even if the gene isn't in the tree.
 - Room for a name is worked out for Helvetica or Arial, which the picture asks the viewer to use.

@@ -27,6 +27,10 @@ call it `NAME (ancestor of A and B)`. With `--tree` it writes the gene tree that
   in the tree are skipped. So is a line that begins with `#`, unless it lists a gene whose name does.
   It may come from a spreadsheet that's saved with tabs: the first two columns that aren't blank are
   read, and the rest are ignored.
+- **If any line of the map fills three columns or more,** each gene in the tree has to have its species
+  in the very next column, or the map is refused with the line. Any other map may be lined up with
+  several tabs. So a blank species can't be seen in a map where no line fills three columns: there,
+  `a<tab><tab>C` puts a in C.
 - **Names** have to be spelled as in the trees, except that in a species' name an underscore is a
   space. So `Homo_sapiens` matches `Homo sapiens`.
 - **Parentheses around a single child** add no branch. They name a species ancestor that has no name
@@ -147,6 +151,7 @@ that isn't weak. Working out which branches are weak, and which ancestors are gu
   changes a run. test/unrooted.py puts random comments in random files.
 - Which runs get a warning, and what it says. test/warned.py compares random files with a plain model.
 - That each gene gets the species that the map gives it, however either file spells that species.
+  In a map that fills three columns, it never comes from beyond the column after the gene.
 - What each ancestor is called, and that labels and parentheses around a single child never change a
   count, unless a support makes a gene branch weak. test/labels.py compares short labels, and random
   trees, with a plain model.

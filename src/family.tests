@@ -34,8 +34,15 @@ test "a wrong map is refused" {
   expect homes_from("") == "no species is given for 'a'"
 }
 
-test "blank columns and further ones are ignored, but only on a line with tabs" {
-  expect homes_from("a\tCat\tMouse\n\t \tb\t\t Red fox \t9627\n\t\t\nc 1\t\u{a0}\tMouse\t")
+test "blank columns may line up a map in which no line fills three" {
+  map = "a\tCat\n\t \tb\t\t Red fox \n\t\t\nc 1\t\u{a0}\tMouse\t"
+  expect homes_from(map) == "Cat,Red fox,Mouse"
+  expect homes_from("{map}\n{each("a\tCat\tMouse", "z\t\tCat\t9685", "#\tof\tgenes")}")
+    == "line 2: 'b' has no species in the column after it"
+}
+
+test "further columns are ignored, but only on a line with tabs" {
+  expect homes_from("a\tCat\tMouse\n\t \tb\t Red fox \t9627\n\t\t\nc 1\tMouse\t\u{a0}\t")
     == "Cat,Red fox,Mouse"
   expect homes_from("a Cat 9685") == "line 1: 'Cat 9685' isn't a tip of the species tree"
   expect homes_from("a\t_\tCat") == "line 1: '_' isn't a tip of the species tree"
@@ -112,8 +119,12 @@ test "whatever their names, genes get the species that the map gives" (
     expect Family(species_tree, gene_tree, map).homes == [1, 0, none]
 
     // A further column names the other species, so reading the wrong one would show.
-    sheet = "\t{genes[0]}\t{listed[1]}\t{listed[0]}\r{genes[1]}\t \t{listed[0]}\t{listed[1]}\r"
+    sheet = "\t{genes[0]}\t{listed[1]}\t{listed[0]}\r{genes[1]}\t{listed[0]}\t \t{listed[1]}\r"
     expect Family(species_tree, gene_tree, sheet).homes == [1, 0, none]
+
+    with_gap = "{genes[0]}\t{listed[1]}\r{genes[1]}\t \t{listed[0]}"
+    expect Family(species_tree, gene_tree, with_gap).homes == [1, 0, none]
+    expect Family(species_tree, gene_tree, "{with_gap}\t{listed[1]}") fails :blank_species(2, _)
   }
 }
 
