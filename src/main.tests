@@ -542,3 +542,17 @@ test "a blank cell is harmless after the species, or for another gene" with scen
     ])
   })
 }
+
+fn missing_comma(label: Str) -> Text {
+  "'{label}' is a gene in the map, but it's read as an ancestor's label, so a comma may be missing"
+}
+
+test "a gene that's read as an ancestor's label gets a warning" with scenarios {
+  with_tool(() => {
+    rows = [
+      "A|1|0|0|1", "B|1|0|0|1", "X|1|0|0|1", "C|1|0|1|0", "D|1|0|0|1", "Y|1|0|0|1", "Z|1|0|0|1",
+    ]
+    expect run_on_four("((a,b)c,d);\n", "--table")
+      == with_warnings(printed_table(rows), [missing_comma("c")])
+  })
+}
