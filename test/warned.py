@@ -4,35 +4,53 @@ import collections
 import os
 import random
 
-from choosing import Model, file_text, random_file, read_pairs
+from choosing import Model, file_text, random_file, read_pairs, support
 from drawing import newick, random_tree, run_on
 
 # What each kind of warning has to say, in the order in which they come.
-SAYS = {"wrong scale": "seem to run from 0 to 1", "no supports": "(a,b)95"}
+SAYS = {"wrong scale": "seem to run from 0 to 1", "no supports": "(a,b)95",
+        "missing comma": "a comma may be missing"}
 
 FRACTIONS = ["0", "0.5", "0.99", "1", "1.000", "1%", "1e-3", "80/0.9"]
 PERCENTAGES = ["1.001", "40", "95%", "0.9/87", "1e999"]
 NO_SUPPORTS = ["", "", ":0.1[40]", "Node1/40", "95/", "1.2.3"]
+NAMES = ["x", "X", "y_1", "'y 1'", "' x '", "#1", "g0", "g5", "S0"]
 
 
-def expected_warnings(model, min_support):
-    """A branch's support is the lowest of its labels'. The model has none for a tip's branch."""
+def name_in(label):
+    return label.split(":")[0].strip("'").strip()
+
+
+def labels_in(node):
+    """Lists every label after a closing parenthesis, in the file's order."""
+    if isinstance(node, str):
+        return []
+    return [label for child in node[:-1] for label in labels_in(child)] + [name_in(node[-1])]
+
+
+def expected_warnings(model, min_support, file, listed):
+    """Returns each kind of warning that's due, with the words that it has to have."""
+    # A branch's support is the lowest of its labels'. The model has none for a tip's branch.
     supports = [min(found)[0] for found in model.supports.values() if found]
     sides = [branch if model.unrooted else [branch] for branch in model.supports]
     all_are_tips = all(any(len(genes) == 1 for genes in branch) for branch in sides)
+    dropped = [label for label in labels_in(file)
+               if label in listed and support(label) is None and label not in model.genes]
     applies = {
         "wrong scale": min_support is not None and min_support > 1 and supports and max(supports) <= 1,
         "no supports": min_support is not None and not supports and not all_are_tips,
+        "missing comma": dropped,
     }
-    return [kind for kind in SAYS if applies[kind]]
+    named = {"missing comma": ["'%s'" % label for label in dropped[:1]]}
+    return {kind: [SAYS[kind], *named.get(kind, [])] for kind in SAYS if applies[kind]}
 
 
 def assert_warns(run, kinds):
     assert run.exit_code == 0, run
     lines = run.stderr.splitlines()
     assert len(lines) == len(kinds), "expected %s, and got %s" % (kinds, lines)
-    for line, kind in zip(lines, kinds):
-        assert line.startswith("genetrees: warning: genes: ") and SAYS[kind] in line, line
+    for line, words in zip(lines, kinds.values()):
+        assert line.startswith("genetrees: warning: genes: ") and all(word in line for word in words), line
 
 
 seen = collections.Counter()
@@ -40,19 +58,21 @@ for seed in range(1500):
     random.seed(seed)
     names = ["S%d" % number for number in range(random.randint(1, 4))]
     homes = {"g%d" % number: random.choice(names) for number in range(random.randint(1, 7))}
-    styles = random.choices([FRACTIONS, PERCENTAGES, NO_SUPPORTS], weights=[2, 1, 3], k=3)
+    styles = random.choices([FRACTIONS, PERCENTAGES, NO_SUPPORTS, NAMES], weights=[3, 1, 2, 3], k=4)
     labels = [random.choice(style) for style in styles]
     species, file = random_tree(names), random_file(list(homes), random.choice([0, 0.5]), labels)
     mark, unrooted = random.choice([("", []), ("", []), ("[&U]", []), ("", ["--unrooted"])])
     min_support = random.choice([None, 0, 0.7, 1, 1.0001, 70, 70])
-    gene_map = "".join("%s\t%s\n" % pair for pair in homes.items())
+    others = [name_in(label) for label in labels + random.sample(NAMES, 2) if random.random() < 0.5]
+    listed = {**{gene: random.choice(names) for gene in others if gene}, **homes}
+    gene_map = "".join("%s\t%s\n" % pair for pair in random.sample(list(listed.items()), len(listed)))
     files = newick(species), mark + file_text(file), gene_map
     options = unrooted + ([] if min_support is None else ["--min-support", str(min_support)])
     print(seed, files, options)
 
     model = Model(species, file, homes, bool(mark or unrooted), min_support or 0)
-    kinds = expected_warnings(model, min_support)
-    seen.update(kinds or ["none"])
+    kinds = expected_warnings(model, min_support, file, listed)
+    seen.update(list(kinds) or ["none"])
 
     # A warning is no part of the output, and the tree is still labeled as the model says.
     printed = run_on(*files, options + ["--tree"])
