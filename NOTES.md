@@ -72,6 +72,9 @@ In rules 1 to 12, my gene tree is the rooted tree of pairs that the program chos
 - A warning about supports goes by each branch's one support. So the root's label doesn't count, nor
   does one on a tip's branch, nor a higher one on the same branch.
 - `--min-support 0` makes no branch weak, but still gets the warning if no branch has a support.
+- Any label can get the warning about a comma, even the root's or a single child's. For that, a map's
+  heading or `#` line lists a gene like any other line, and its species isn't checked. That warning comes
+  after any about supports.
 - Warnings come after the output has been written, so a run whose output is lost or cut off gives none.
 - `--tree` quotes a name that has a space or one of `()[]':;,` in it. An underscore needs no quotes.
 - The legend's counts of duplications and speciations include the guessed ones.

@@ -100,6 +100,9 @@ A valid gene file may still not be read as you meant. You're warned in just thes
   `(a,b)95:0.1`. Supports in comments, as in `(a,b):0.1[95]`, aren't read, and a label such as `Node1/95`
   gives none. There's no warning if all branches are tips' branches, as with two genes, or three
   unrooted.
+- **A comma may be missing.** A label after a closing parenthesis is a gene that the map lists, and is
+  neither a support nor a tip's name. The warning names the first such label. `((a,b)c,d);` is valid
+  Newick, so it's still read with c as a label, which can turn that gene into a loss.
 
 A warning is one line on standard error, with the word `warning` and the gene file's name. Each kind
 comes at most once, whether the run writes the picture, the table or the tree. It changes neither the

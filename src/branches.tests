@@ -18,7 +18,7 @@ test "a tree that lacks a gene or a branch is never returned" {
 
 test "with no root, a branch is found from either side, and a tip's name isn't its support" {
   genes = newick.parse("(1,2,(3,4)80);", :genes).tree
-  family = Family(newick.parse("A;", :species).tree, genes, "1 A\n2 A\n3 A\n4 A")
+  family = Family(newick.parse("A;", :species).tree, genes, "1 A\n2 A\n3 A\n4 A", _ => {})
   written = Branches(family, Rules {})
   labeled = written.label(newick.parse("(4,(3,(2,1)));", :genes).tree) else panic("it's allowed")
   expect newick.write(labeled.genes) == "(4,(3,(2,1)80))?;\n"

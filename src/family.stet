@@ -31,9 +31,9 @@ pub fn MapError.message(self) -> Text {
 }
 
 // Each line of `map` has a gene's name and then its species'. Genes that aren't in the tree are
-// skipped, so that one map can serve many families. That skips a # comment too, and still lets a
-// gene's name begin with #. A line ends in LF, CRLF or CR.
-pub fn Family.new(take species: Tree, take genes: Tree, map: Str) -> Family {
+// skipped, and passed to `on_skipped`, so that one map can serve many families. That skips a #
+// comment too, and still lets a gene's name begin with #. A line ends in LF, CRLF or CR.
+pub fn Family.new(take species: Tree, take genes: Tree, map: Str, on_skipped: fn(Str)) -> Family {
   species_tips = tips_by_name(species)
   gene_tips = tips_by_name(genes)
   var homes = List<Size?>.filled(genes.size(), none)
@@ -57,7 +57,11 @@ pub fn Family.new(take species: Tree, take genes: Tree, map: Str) -> Family {
       fail MapError.not_a_pair(line)
     }
 
-    gene = gene_tips.get(row.gene) else continue
+    gene = gene_tips.get(row.gene) else {
+      on_skipped(row.gene)
+      continue
+    }
+
     home = species_tips.get(names.of_species(species_name))
       else fail MapError.unknown_species(line, species_name)
 

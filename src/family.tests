@@ -5,7 +5,7 @@ import ./newick
 fn homes_from(map: Str) -> Text {
   species = newick.parse("((Cat,'Red fox')Carnivores,Mouse);", :species).tree
   genes = newick.parse("((a,b)ab,'c 1');", :genes).tree
-  family = Family(species, genes, map) catch e { return e.message() }
+  family = Family(species, genes, map, _ => {}) catch e { return e.message() }
   family.homes.filter_map(home => home).map(home => species.nodes[home].name).join(",")
 }
 
@@ -116,15 +116,18 @@ test "whatever their names, genes get the species that the map gives" (
   for gap in gaps {
     listed = species_names.map(name => respelled(name, gap))
     map = "{genes[0]}\t{listed[1]}\n{genes[1]}\t{listed[0]}\n"
-    expect Family(species_tree, gene_tree, map).homes == [1, 0, none]
+    expect Family(species_tree, gene_tree, map, _ => {}).homes == [1, 0, none]
 
     // A further column names the other species, so reading the wrong one would show.
     sheet = "\t{genes[0]}\t{listed[1]}\t{listed[0]}\r{genes[1]}\t{listed[0]}\t \t{listed[1]}\r"
-    expect Family(species_tree, gene_tree, sheet).homes == [1, 0, none]
+    expect Family(species_tree, gene_tree, sheet, _ => {}).homes == [1, 0, none]
 
     with_gap = "{genes[0]}\t{listed[1]}\r{genes[1]}\t \t{listed[0]}"
-    expect Family(species_tree, gene_tree, with_gap).homes == [1, 0, none]
-    expect Family(species_tree, gene_tree, "{with_gap}\t{listed[1]}") fails :blank_species(2, _)
+    expect Family(species_tree, gene_tree, with_gap, _ => {}).homes == [1, 0, none]
+    expect Family(species_tree, gene_tree, "{with_gap}\t{listed[1]}", _ => {}) fails :blank_species(
+      2,
+      _,
+    )
   }
 }
 
@@ -190,7 +193,7 @@ test "in a map that fills three columns, a species only comes from the column af
 
   species = newick.parse("(Cat,Mouse);", :species).tree
   genes = newick.parse("(a,#b);", :genes).tree
-  family = Family(species, genes, rows.map(row => row.text()).join("\n")) catch e {
+  family = Family(species, genes, rows.map(row => row.text()).join("\n"), _ => {}) catch e {
     expect e.message().cut(':').0 == expected_from(rows)
     return
   }

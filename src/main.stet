@@ -75,9 +75,14 @@ fn read_tree(file: cli.File, subject: newick.Subject) -> Parsed {
   }
 }
 
-fn read_family(options: Options, take species: Tree, take genes: Tree) -> Family {
+fn read_family(
+  options: Options,
+  take species: Tree,
+  take genes: Tree,
+  on_skipped: fn(Str),
+) -> Family {
   map = read_text(options.map)
-  Family(species, genes, map) catch e {
+  Family(species, genes, map, on_skipped) catch e {
     fail Failure { problem: :wrong_input, message: "{options.map.text()}: {e.message()}" }
   }
 }
@@ -121,15 +126,18 @@ fn run(options: Options) {
     min_support: options.min_support?.value else 0.0,
   }
 
-  family = read_family(options, take species.tree, take genes.tree)
-  var found = List<Warning>()
-  if options.min_support is not none
-      and warnings.about_supports(family.genes, rules) is some(warning) {
-    found.push(warning)
-  }
+  var skipped_labels = Set<Text>()
+  family = read_family(options, take species.tree, take genes.tree, gene => {
+    if genes.gene_labels.has(gene) { skipped_labels.add(gene) }
+  })
+
+  found = [
+    if options.min_support is none { none } else { warnings.about_supports(family.genes, rules) },
+    warnings.about_labels(genes.gene_labels, skipped_labels),
+  ]
 
   write_output(options, show(options, choice.choose(family, rules)))
-  for warning in found { warn(options.genes, warning) }
+  for warning in found.filter_map(warning => warning) { warn(options.genes, warning) }
 }
 
 fn main() -> u8 {

@@ -556,3 +556,28 @@ test "a gene that's read as an ancestor's label gets a warning" with scenarios {
       == with_warnings(printed_table(rows), [missing_comma("c")])
   })
 }
+
+test "the warning names the first label that's a gene, even if no ancestor keeps it"
+    with scenarios {
+  with_tool(() => {
+    genes = each("((a)d,b)c;", "(((a,b)x)d)c;", "((a)' d ':1,(b)c)d;")
+    expect run_on_four(genes, "--tree")
+      == with_warnings(printed_tree("(a,b);"), [missing_comma("d")])
+  })
+}
+
+test "a label that's a support, a tip's name or no gene of the map gets no warning" with scenarios {
+  with_tool(() => {
+    expect run_on(four_species, "(((a,b)d,c)95,d)A;", "{four_map}95\tA\n", "--tree")
+      == printed_tree("(((a,b),c)95,d);")
+  })
+}
+
+test "two warnings can come together, but neither comes with a refusal" with scenarios {
+  with_tool(() => {
+    expect run_on_four("((a,b)c,d);", "--min-support 70 --tree")
+      == with_warnings(printed_tree("((a,b),d);"), [no_supports, missing_comma("c")])
+    expect run_command("species genes map --min-support 70 -o map")
+      == refusal(2, "map is one of the inputs")
+  })
+}

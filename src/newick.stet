@@ -11,14 +11,18 @@ const name_enders = ascii_set("()[]':;, \t\r\n")
 pub type Subject = species | genes
 
 // A file's tree, and what else the file says about it.
-pub data Parsed { tree: Tree, is_marked_unrooted: Bool }
+pub data Parsed {
+  tree: Tree,
+  is_marked_unrooted: Bool,
+  gene_labels: Set<Text>,  // Each label after a parenthesis, in order, even if no node keeps it.
+}
 
 // Branch lengths and [comments] are dropped, except for a leading [&U]. Every tip needs a name of
 // its own.
 // A gene fork of three or more becomes pairs in its written order, with guessed ancestors.
 pub fn parse(text: Str, subject: Subject) -> Parsed {
   var input = scan.new(text, scan.Comments { open: "[", close: "]" })
-  var builder = Builder(), tip_names = Set<Text>()
+  var builder = Builder(), tip_names = Set<Text>(), gene_labels = Set<Text>()
 
   // There's an item for each open parenthesis, which says whether it has had a comma.
   var open = List<Bool>()
@@ -35,6 +39,7 @@ pub fn parse(text: Str, subject: Subject) -> Parsed {
 
     while not open.is_empty() and input.eat_token(")") {
       name = read_ancestor(edit input, subject)
+      if subject is :genes and not name.is_empty() { gene_labels.add(name) }
 
       // Parentheses around a single child add no ancestor, but may label the child.
       if open.pop() == true {
@@ -62,7 +67,7 @@ pub fn parse(text: Str, subject: Subject) -> Parsed {
   _ = input.eat_token(";")
   if input.skip_to_token() is not none { fail input.error("expected nothing after the tree") }
 
-  Parsed { tree: builder.finish(), is_marked_unrooted }
+  Parsed { tree: builder.finish(), is_marked_unrooted, gene_labels }
 }
 
 // `lead` is the spaces and comments before a tree. Comments don't nest, so each ] ends one.

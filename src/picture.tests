@@ -19,7 +19,7 @@ test "a shared name is told apart in its tooltip, and drawn as it is" {
 
 test "a name can't add markup" {
   species = newick.parse("'<b>&';", :species).tree
-  family = Family(species, newick.parse("'</svg>';", :genes).tree, "</svg> <b>&")
+  family = Family(species, newick.parse("'</svg>';", :genes).tree, "</svg> <b>&", _ => {})
   svg = draw(infer(family))
   expect svg.contains(">&lt;b&gt;&amp;</text>") and svg.contains(">&lt;/svg&gt;</text>")
   expect svg.count("</svg>") == 1 and not svg.contains("<b>")

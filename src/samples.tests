@@ -8,7 +8,7 @@ pub fn family_of(species: Str, genes: Str) -> Family {
   gene_tree = newick.parse(genes, :genes).tree
   tips = gene_tree.nodes.filter(node => node.fork is none)
   map = tips.map(tip => "{tip.name} {tip.name.first_bytes(1).upper_ascii()}").join("\n")
-  Family(newick.parse(species, :species).tree, gene_tree, map)
+  Family(newick.parse(species, :species).tree, gene_tree, map, _ => {})
 }
 
 type SpeciesCount = Int where 1 <= it <= 7
