@@ -4,7 +4,7 @@ import os
 import random
 import subprocess
 
-from drawing import newick, random_tree
+from drawing import newick, random_tree, run_on
 
 
 def ladder(tips):
@@ -78,6 +78,17 @@ for other, losses in [(names[1], 0), (names[-1], len(names) - 2)]:
 check(ladder(names), ladder(names[::-1]), same_names, duplications=0, losses=0, options=["--unrooted"])
 check(ladder(names), "(%s)" % ",".join(names[::-1]), same_names, duplications=0, losses=0)
 assert run("--tree").count(b"?") == len(names) - 2
+
+# A huge tree that has lost a comma at every fork, with a map that's lined up with tabs. It gets each
+# warning once. One more column, on the map's last line, then has it refused.
+no_commas = "(" * len(half) + "root" + "".join(",%s)%s" % pair for pair in zip(half, copies))
+lined_up = "".join("%s\t\tOnly\n" % gene for gene in ["root", *half, *copies[::-1]])
+warned = run_on("Only", "[&U]" + no_commas, lined_up, ["--min-support", "70", "--table"])
+assert warned.exit_code == 0 and warned.stdout.endswith("Only\t1\t50000\t0\t50001\n")
+[about_supports, about_comma] = warned.stderr.splitlines()
+assert "no branch has a support" in about_supports and "'copyn0' is a gene" in about_comma
+refused = run_on("Only", no_commas, lined_up + "other\tOnly\t9606\n", ["--table"])
+assert refused == (1, "", "genetrees: map: line 1: 'root' has no species in the column after it\n")
 
 
 def spoiled(tree):
