@@ -139,6 +139,8 @@ never counts as a loss.
   make one tree, which starts where the family begins. Without `--trim`, every branch is kept.
 - An event counts as a guess if it's a guessed ancestor of the chosen tree, and never otherwise.
 
+It's also proved that a run that's refused gives no warning. When a warning is due is only tested.
+
 The proofs cover the counts and the positions that the program works out. **Reading your files, choosing
 the best gene tree, and writing the SVG and the table are only tested.** Nor is it proved that every run
 finishes.

@@ -118,6 +118,7 @@ fn warn(file: cli.File, warning: Warning) {
 fn run(options: Options) {
   // A run that's refused gives only its reason.
   claim if fails { warn never called }
+  claim never uses Log except [warn]
 
   species = read_tree(options.species, :species)
   genes = read_tree(options.genes, :genes)
