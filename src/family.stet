@@ -31,8 +31,8 @@ pub fn MapError.message(self) -> Text {
 }
 
 // Each line of `map` has a gene's name and then its species'. Genes that aren't in the tree are
-// skipped, and passed to `on_skipped`, so that one map can serve many families. That skips a #
-// comment too, and still lets a gene's name begin with #. A line ends in LF, CRLF or CR.
+// skipped, so that one map can serve many families. That skips a # comment too, and still lets a
+// gene's name begin with #. `on_skipped` gets each such name. A line ends in LF, CRLF or CR.
 pub fn Family.new(take species: Tree, take genes: Tree, map: Str, on_skipped: fn(Str)) -> Family {
   species_tips = tips_by_name(species)
   gene_tips = tips_by_name(genes)

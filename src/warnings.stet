@@ -8,7 +8,7 @@ pub type Warning = wrong_scale | no_supports | missing_comma(label: Text)
 pub fn Warning.message(self) -> Text {
   match self {
     :wrong_scale =>
-      "its supports seem to run from 0 to 1, so a --min-support above 1 makes them " + "all weak"
+      "its supports seem to run from 0 to 1, so a --min-support above 1 makes them all weak"
     :no_supports => "no branch has a support, so --min-support has no effect; write each one as a "
       + "number right after its closing parenthesis, as in (a,b)95:0.1"
     :missing_comma(label) =>
