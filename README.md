@@ -14,8 +14,9 @@ where copies arose and where they were lost.
 
 It takes three files, and prints the SVG unless `-o` names a file. With `--table` it writes
 tab-separated counts instead: the lines entering each branch, its duplications, its losses, and the
-lines leaving it. If an ancestor has the same name as another branch, the table and the hover text
-call it `NAME (ancestor of A and B)`. With `--tree` it writes the gene tree that it chose, as below.
+lines leaving it. The table and the hover text call an ancestor with no name `ancestor of A and B`, and
+one that has the same name as another branch `NAME (ancestor of A and B)`.
+With `--tree` it writes the gene tree that it chose, as below.
 
 - **The species tree and the gene tree** are in Newick format. Each has to give each tip a different
   name. The species tree has to be rooted, and fork only in two. Branch lengths and `[comments]` are
@@ -114,6 +115,7 @@ Time runs from left to right, and not to scale. A square is a duplication, a rin
 and a dot is a sampled gene. A lost copy is a dashed line that ends in a cross, in the branch that
 lost it. A gene that exists but wasn't sampled looks like a loss too. Hover over a branch to see its
 counts. A guessed ancestor's square or ring is yellow with a question mark, and the legend counts them.
+A branch that no line enters is thin and pale.
 
 Lines never cross within a branch. At a fork every line goes both ways, so some have to cross. The
 copies of each duplication are put in the order that makes the fewest solid lines cross.
