@@ -1,5 +1,5 @@
 // Choosing the gene tree.
-import server/scenarios
+import server/scenarios { CommandResult, read_file }
 import /src/main { four_map, four_species, printed_table, printed_tree, run_on, with_tool }
 
 const vertebrates = "(((Human,Mouse)Mammals,Chicken)Amniotes,Zebrafish)Vertebrates;\n"
@@ -85,5 +85,22 @@ test "[&U] inside a tree is an ordinary comment" with scenarios {
       "Y|2|0|1|1",
       "Z|1|1|0|2",
     ])
+  })
+}
+
+test "a saved tree loses its guesses when it's read back" with scenarios {
+  with_tool(() => {
+    expect run_on(four_species, "(d,a,c,b);\n", four_map, "--tree -o chosen") == CommandResult {}
+    saved = read_file("chosen") else panic("the tree was saved")
+    expect saved == "((d,c)?,(a,b)?)?;\n"
+    expect run_on(four_species, saved, four_map, "--tree") == printed_tree("((d,c),(a,b));")
+  })
+}
+
+test "an unrooted top pair has the lowest label of either side, and no gene's name" with scenarios {
+  with_tool(() => {
+    (genes, map) = ("[&U](((1)10,3)90,((2,4)95)40);\n", "1\tA\n2\tB\n3\tC\n4\tD\n")
+    expect run_on(four_species, genes, map, "--min-support 70 --tree")
+      == printed_tree("((1,2)?,(3,4)?)?;")
   })
 }

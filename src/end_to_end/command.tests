@@ -1,8 +1,8 @@
 // The command line, and the files that it names.
 import server/scenarios { CommandResult, read_file, run_command, start_command, write_file }
 import /src/main {
-  no_supports, printed_table, printed_tree, refusal, run_on, small_genes, small_map, small_rows,
-  small_species, with_tool, with_warnings,
+  four_map, four_species, no_supports, printed_table, printed_tree, refusal, run_on, small_genes,
+  small_map, small_rows, small_species, with_tool, with_warnings,
 }
 
 test "the command line is explained and checked" with scenarios {
@@ -87,6 +87,14 @@ test "an input is never overwritten" with scenarios {
     expect run_on(small_species, small_genes, small_map, "-o ./{input}")
       == refusal(2, "./{input} is one of the inputs")
     expect read_file(input) == before
+  })
+}
+
+test "the table isn't saved over an input either" with scenarios {
+  with_tool(() => {
+    expect run_on(four_species, "((a,b),(c,d));\n", four_map, "--table -o map")
+      == refusal(2, "map is one of the inputs")
+    expect read_file("map") == four_map
   })
 }
 

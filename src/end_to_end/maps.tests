@@ -48,3 +48,11 @@ test "a blank cell is harmless after the species, or for another gene" with scen
     ])
   })
 }
+
+test "a gene may be listed again in another spelling, but not in another species" with scenarios {
+  with_tool(() => {
+    map = "h Homo_sapiens\nh\tHomo sapiens\nother\tYeti\nm\tMouse\nh\tMouse\n"
+    expect run_on("(Homo_sapiens,Mouse);\n", "(h,m);\n", map, "--table")
+      == refusal(1, "map: line 5: 'h' already has another species")
+  })
+}

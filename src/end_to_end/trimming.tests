@@ -112,3 +112,12 @@ test "a mistake in a part that would be left out is still refused" with scenario
     expect refused == run_on(species, genes, map, "--table")
   })
 }
+
+const trimmed_picture: [u8] = embed "trimmed.svg"
+
+test "a trimmed picture has its guess, and its loss in a group that's cut short" with scenarios {
+  with_tool(() => {
+    expect run_on("(((A,(B,C)X)Y,D)Z,E)Root;\n", "(a1,a2,d);\n", "a1\tA\na2\tA\nd\tD\n", "--trim")
+      == CommandResult { stdout: trimmed_picture.utf8_lossy() }
+  })
+}

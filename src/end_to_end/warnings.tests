@@ -29,6 +29,14 @@ test "a minimum support that finds no supports gets a warning" with scenarios {
   })
 }
 
+test "a support on the far side of a tip's branch doesn't count, even with a minimum of 0"
+    with scenarios {
+  with_tool(() => {
+    expect run_on(four_species, "(((a,b),c)90,d);\n", four_map, "--unrooted --min-support 0 --tree")
+      == with_warnings(printed_tree("((a,b),(c,d))?;"), [no_supports])
+  })
+}
+
 test "a gene that's read as an ancestor's label gets a warning" with scenarios {
   with_tool(() => {
     rows = [
@@ -52,6 +60,13 @@ test "a label that's a support, a tip's name or no gene of the map gets no warni
   with_tool(() => {
     expect run_on(four_species, "(((a,b)d,c)95,d)A;", "{four_map}95\tA\n", "--tree")
       == printed_tree("(((a,b),c)95,d);")
+  })
+}
+
+test "the warning passes over a support to name a later label" with scenarios {
+  with_tool(() => {
+    expect run_on(four_species, "(((a)95)d,(b)a)c;\n", "{four_map}95\tA\n", "--tree")
+      == with_warnings(printed_tree("(a,b);"), [missing_comma("d")])
   })
 }
 
