@@ -2,7 +2,7 @@
 //
 // A branch is known by the genes that it sets apart, and not by what the search did with it. So the
 // labels and the guesses that are shown are true of the chosen tree, whatever the search did.
-import ./family { Family, tips_by_name }
+import ./family { Family }
 import ./support
 import ./tree { Builder, Fork, Node, Tree }
 
@@ -136,8 +136,8 @@ pub fn Branches.weak(self) -> List<Size> {
 // tree isn't allowed.
 pub fn Branches.label(self, chosen: Tree) -> Family? {
   genes = @file.genes
-  tips = tips_by_name(genes)
-  if chosen.size() != genes.size() or tips_by_name(chosen).size != tips.size { return none }
+  tips = genes.tips_by_name()
+  if chosen.size() != genes.size() or chosen.tips_by_name().size != tips.size { return none }
   groups = groups_of(chosen, @is_unrooted, tip => tips[chosen.nodes[tip].name])
 
   var builder = Builder(), homes = List<Size?>(), is_missing = @required()

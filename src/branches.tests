@@ -1,5 +1,5 @@
 import ./newick
-import ./samples { family_of }
+import ./samples { family_from, family_of }
 
 fn labeled(file: Str, chosen: Str) -> Text? {
   family = family_of("A;", file)
@@ -17,8 +17,7 @@ test "a tree that lacks a gene or a branch is never returned" {
 }
 
 test "with no root, a branch is found from either side, and a tip's name isn't its support" {
-  genes = newick.parse("(1,2,(3,4)80);", :genes).tree
-  family = Family(newick.parse("A;", :species).tree, genes, "1 A\n2 A\n3 A\n4 A", _ => {})
+  family = family_from("A;", "(1,2,(3,4)80);", "1 A\n2 A\n3 A\n4 A")
   written = Branches(family, Rules {})
   labeled = written.label(newick.parse("(4,(3,(2,1)));", :genes).tree) else panic("it's allowed")
   expect newick.write(labeled.genes) == "(4,(3,(2,1)80))?;\n"

@@ -7,6 +7,7 @@ import system
 import ./branches { Rules }
 import ./choice
 import ./family { Family }
+import ./gene_map { GeneMap }
 import ./history
 import ./ledger
 import ./newick { Parsed }
@@ -75,15 +76,11 @@ fn read_tree(file: cli.File, subject: newick.Subject) -> Parsed {
   }
 }
 
-fn read_family(
-  options: Options,
-  take species: Tree,
-  take genes: Tree,
-  on_skipped: fn(Str),
-) -> Family {
-  map = read_text(options.map)
-  Family(species, genes, map, on_skipped) catch e {
-    fail Failure { problem: :wrong_input, message: "{options.map.text()}: {e.message()}" }
+fn read_map(file: cli.File, text: Str, species: Tree, genes: Tree) -> GeneMap {
+  from text
+
+  gene_map.read(text, species, genes) catch e {
+    fail Failure { problem: :wrong_input, message: "{file.text()}: {e.message()}" }
   }
 }
 
@@ -127,16 +124,14 @@ fn run(options: Options) {
     min_support: options.min_support?.value else 0.0,
   }
 
-  var skipped_labels = Set<Text>()
-  family = read_family(options, take species.tree, take genes.tree, gene => {
-    if genes.gene_labels.has(gene) { skipped_labels.add(gene) }
-  })
-
+  map_text = read_text(options.map)
+  map = read_map(options.map, map_text, species.tree, genes.tree)
   found = [
-    if options.min_support is none { none } else { warnings.about_supports(family.genes, rules) },
-    warnings.about_labels(genes.gene_labels, skipped_labels),
+    if options.min_support is none { none } else { warnings.about_supports(genes.tree, rules) },
+    warnings.about_labels(genes, map.listed),
   ]
 
+  family = Family { species: take species.tree, genes: take genes.tree, homes: take map.homes }
   write_output(options, show(options, choice.choose(family, rules)))
   for warning in found.filter_map(warning => warning) { warn(options.genes, warning) }
 }

@@ -1,9 +1,7 @@
 import ./branches { Rules }
 import ./choice { choose }
-import ./family { Family }
 import ./history { infer }
-import ./newick
-import ./samples { Sample, family_of }
+import ./samples { Sample, family_from, family_of }
 
 test "each branch has its counts as a tooltip" {
   svg = draw(infer(family_of("((A,B),C)Root;", "((a,c),b);")))
@@ -18,9 +16,7 @@ test "a shared name is told apart in its tooltip, and drawn as it is" {
 }
 
 test "a name can't add markup" {
-  species = newick.parse("'<b>&';", :species).tree
-  family = Family(species, newick.parse("'</svg>';", :genes).tree, "</svg> <b>&", _ => {})
-  svg = draw(infer(family))
+  svg = draw(infer(family_from("'<b>&';", "'</svg>';", "</svg> <b>&")))
   expect svg.contains(">&lt;b&gt;&amp;</text>") and svg.contains(">&lt;/svg&gt;</text>")
   expect svg.count("</svg>") == 1 and not svg.contains("<b>")
 }

@@ -1,6 +1,7 @@
 // Gene families for the tests of other modules.
 import random
 import ./family { Family }
+import ./gene_map
 import ./newick
 
 // Each gene is from the species that its first letter names, so a1 and a2 are from A.
@@ -8,7 +9,13 @@ pub fn family_of(species: Str, genes: Str) -> Family {
   gene_tree = newick.parse(genes, :genes).tree
   tips = gene_tree.nodes.filter(node => node.fork is none)
   map = tips.map(tip => "{tip.name} {tip.name.first_bytes(1).upper_ascii()}").join("\n")
-  Family(newick.parse(species, :species).tree, gene_tree, map, _ => {})
+  family_from(species, genes, map)
+}
+
+pub fn family_from(species_text: Str, genes_text: Str, map: Str) -> Family {
+  species = newick.parse(species_text, :species).tree
+  genes = newick.parse(genes_text, :genes).tree
+  Family { species, genes, homes: gene_map.read(map, species, genes).homes }
 }
 
 type SpeciesCount = Int where 1 <= it <= 7

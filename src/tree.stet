@@ -52,6 +52,15 @@ pub fn Tree.is_tip(self, node: Size) -> Bool {
   @nodes[node].fork is none
 }
 
+pub fn Tree.tips_by_name(self) -> Map<Text, Size> {
+  var tips = Map<Text, Size>()
+  for at, node in @nodes {
+    if @is_tip(at) { tips[node.name] = at }
+  }
+
+  tips
+}
+
 // Returns whether `node` is `ancestor` or one of its descendants.
 pub fn Tree.covers(self, ancestor: Size, node: Size) -> Bool {
   require ancestor < @size()

@@ -1,5 +1,6 @@
 // Finds signs that a gene file, though it's valid, wasn't read as its owner meant.
 import ./branches { Rules }
+import ./newick { Parsed }
 import ./support
 import ./tree { Tree }
 
@@ -26,11 +27,16 @@ pub fn about_supports(genes: Tree, rules: Rules) -> Warning? {
   if rules.min_support > 1.0 and highest <= 1.0 { :wrong_scale } else { none }
 }
 
-// Says whether a gene seems to have been read as a label. `skipped` has the labels that the map
-// lists as genes, and that aren't tips' names.
-pub fn about_labels(labels: Set<Text>, skipped: Set<Text>) -> Warning? {
-  for label in labels {
-    if skipped.has(label) and support.of_label(label) is none { return :missing_comma(label) }
+// Names the first label that seems to be a gene. That's one that the map lists, and that's neither
+// a support nor a tip's name.
+pub fn about_labels(genes: Parsed, listed: [Str]) -> Warning? {
+  in_map = Set.of(listed.filter(gene => genes.gene_labels.has(gene)))
+  if in_map.is_empty() { return none }
+  tips = genes.tree.tips_by_name()
+  for label in genes.gene_labels {
+    if in_map.has(label) and support.of_label(label) is none and not tips.has(label) {
+      return :missing_comma(label)
+    }
   }
 
   none

@@ -1,5 +1,3 @@
-import ./newick
-
 fn about(genes: Str, min_support: F64 = 70.0, is_unrooted: Bool = false) -> Warning? {
   about_supports(newick.parse(genes, :genes).tree, Rules { is_unrooted, min_support })
 }

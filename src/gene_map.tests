@@ -5,8 +5,8 @@ import ./newick
 fn homes_from(map: Str) -> Text {
   species = newick.parse("((Cat,'Red fox')Carnivores,Mouse);", :species).tree
   genes = newick.parse("((a,b)ab,'c 1');", :genes).tree
-  family = Family(species, genes, map, _ => {}) catch e { return e.message() }
-  family.homes.filter_map(home => home).map(home => species.nodes[home].name).join(",")
+  homes = read(map, species, genes).homes catch e { return e.message() }
+  homes.filter_map(home => home).map(home => species.nodes[home].name).join(",")
 }
 
 test "a map may use tabs or spaces, in any order" {
@@ -23,6 +23,16 @@ test "comments, blank lines, repeats and other genes are skipped" {
   expect homes_from(
     "#map\n# of genes\n#a Mouse\n\ngene species\na Cat\na Cat\nb Cat\nab Mouse\nc 1\tCat\n"
   ) == "Cat,Cat,Cat"
+}
+
+test "every gene that's given a species is listed, in the tree or not" {
+  species = newick.parse("Cat;", :species).tree
+  map = read("#note\n#of genes\nz Yeti\n\na Cat\n", species, newick.parse("a;", :genes).tree)
+  expect map.listed == ["#of", "z", "a"]
+}
+
+test "a byte-order mark is no part of the first gene's name" {
+  expect homes_from("\u{feff}a Cat\nb Cat\nc 1\tMouse") == "Cat,Cat,Mouse"
 }
 
 test "a wrong map is refused" {
@@ -116,18 +126,15 @@ test "whatever their names, genes get the species that the map gives" (
   for gap in gaps {
     listed = species_names.map(name => respelled(name, gap))
     map = "{genes[0]}\t{listed[1]}\n{genes[1]}\t{listed[0]}\n"
-    expect Family(species_tree, gene_tree, map, _ => {}).homes == [1, 0, none]
+    expect read(map, species_tree, gene_tree).homes == [1, 0, none]
 
     // A further column names the other species, so reading the wrong one would show.
     sheet = "\t{genes[0]}\t{listed[1]}\t{listed[0]}\r{genes[1]}\t{listed[0]}\t \t{listed[1]}\r"
-    expect Family(species_tree, gene_tree, sheet, _ => {}).homes == [1, 0, none]
+    expect read(sheet, species_tree, gene_tree).homes == [1, 0, none]
 
     with_gap = "{genes[0]}\t{listed[1]}\r{genes[1]}\t \t{listed[0]}"
-    expect Family(species_tree, gene_tree, with_gap, _ => {}).homes == [1, 0, none]
-    expect Family(species_tree, gene_tree, "{with_gap}\t{listed[1]}", _ => {}) fails :blank_species(
-      2,
-      _,
-    )
+    expect read(with_gap, species_tree, gene_tree).homes == [1, 0, none]
+    expect read("{with_gap}\t{listed[1]}", species_tree, gene_tree) fails :blank_species(2, _)
   }
 }
 
@@ -193,11 +200,12 @@ test "in a map that fills three columns, a species only comes from the column af
 
   species = newick.parse("(Cat,Mouse);", :species).tree
   genes = newick.parse("(a,#b);", :genes).tree
-  family = Family(species, genes, rows.map(row => row.text()).join("\n"), _ => {}) catch e {
+  text = rows.map(row => row.text()).join("\n")
+  map = read(text, species, genes) catch e {
     expect e.message().cut(':').0 == expected_from(rows)
     return
   }
 
-  homes = family.homes.filter_map(home => home).map(home => species.nodes[home].name)
+  homes = map.homes.filter_map(home => home).map(home => species.nodes[home].name)
   expect homes.join(",") == expected_from(rows)
 }
