@@ -1,9 +1,8 @@
 import ./newick
-import ./samples { family_from, family_of }
 
 fn labeled(file: Str, chosen: Str) -> Text? {
-  family = family_of("A;", file)
-  newick.write((try Branches(family, Rules {}).label(newick.parse(chosen, :genes).tree)).genes)
+  genes = newick.parse(file, :genes).tree
+  newick.write(try Branches(genes, Rules {}).label(newick.parse(chosen, :genes).tree))
 }
 
 test "a branch is found by its genes, in any order" {
@@ -17,9 +16,6 @@ test "a tree that lacks a gene or a branch is never returned" {
 }
 
 test "with no root, a branch is found from either side, and a tip's name isn't its support" {
-  family = family_from("A;", "(1,2,(3,4)80);", "1 A\n2 A\n3 A\n4 A")
-  written = Branches(family, Rules {})
-  labeled = written.label(newick.parse("(4,(3,(2,1)));", :genes).tree) else panic("it's allowed")
-  expect newick.write(labeled.genes) == "(4,(3,(2,1)80))?;\n"
-  expect written.label(newick.parse("(4,(2,(3,1)));", :genes).tree) is none
+  expect labeled("(1,2,(3,4)80);", "(4,(3,(2,1)));") == "(4,(3,(2,1)80))?;\n"
+  expect labeled("(1,2,(3,4)80);", "(4,(2,(3,1)));") is none
 }

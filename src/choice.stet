@@ -11,24 +11,22 @@ import ./tree { Tree }
 
 // Returns the family with the chosen tree in place of the file's.
 pub fn choose(take file: Family, rules: Rules) -> Family {
-  if not has_choice(file.genes, rules) { return file }
+  written = Branches(file.genes, rules)
+  if not written.leave_a_choice() { return file }
 
-  written = Branches(file, rules)
   var kept = Skeleton(file, written.required())
   var roots: List<Size> = if written.is_unrooted { best_roots(kept) } else { [file.genes.root()] }
   for branch in written.weak() { keep_if_free(edit kept, edit roots, branch) }
-  if written.spare_side() is some(side) { keep_if_free(edit kept, edit roots, side) }
+  if written.spare_side is some(side) { keep_if_free(edit kept, edit roots, side) }
 
   // The written root is the last node, so it's chosen if it can be.
-  written.label(kept.resolve(roots[roots.size - 1]))
+  genes = written.label(kept.resolve(roots[roots.size - 1]))
     else panic("the chosen tree has each gene once, and every required branch")
-}
 
-// One or two genes make only one tree.
-fn has_choice(genes: Tree, rules: Rules) -> Bool {
-  genes.size() > 3
-    and (rules.is_unrooted
-      or genes.nodes.any(node => node.is_guessed or rules.weak_support(node) is not none))
+  tips = file.genes.tips_by_name()
+  homes =
+    genes.nodes.map(node => if node.fork is none { file.homes[tips[node.name]] } else { none })
+  Family { species: file.species, genes, homes }
 }
 
 // Lists the ancestors whose forks can hold the root of a best tree.

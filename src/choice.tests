@@ -48,7 +48,7 @@ test "of two weak branches that can't both be kept, the better supported or the 
   expect chosen("(((h1,m1)20,(h2,m2)20.0,h3),c);", below_70) == "(((h1,m1)20,((h2,h3)?,m2)?),c)"
 }
 
-const unrooted = Rules { is_unrooted: true }
+const unrooted = Rules { ignores_root: true }
 
 test "a top fork of three or more is unrooted, even inside a single child's parentheses" {
   expect chosen(each("(h,m,(c,z)90);", "((h,m,(c,z)90)10)20;")) == "(((h,m)90,c),z)?"
@@ -67,7 +67,7 @@ test "a top pair is one branch, whose lowest support is on both sides of a root 
 }
 
 test "a top pair's branch can be weak, unless it's a tip's" {
-  rules = Rules { is_unrooted: true, min_support: 70.0 }
+  rules = Rules { ignores_root: true, min_support: 70.0 }
   expect chosen("((h,c)90,(m,z)10);", rules) == "(((h,m)?,c),z)?"
   expect chosen("(((h,m)80,c)10,z);", rules) == "(((h,m)80,c),z)"
 }

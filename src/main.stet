@@ -4,7 +4,7 @@
 import cli
 import io
 import system
-import ./branches { Rules }
+import ./branches { Branches, Rules }
 import ./choice
 import ./family { Family }
 import ./gene_map { GeneMap }
@@ -120,14 +120,14 @@ fn run(options: Options) {
   species = read_tree(options.species, :species)
   genes = read_tree(options.genes, :genes)
   rules = Rules {
-    is_unrooted: options.unrooted or genes.is_marked_unrooted,
-    min_support: options.min_support?.value else 0.0,
+    ignores_root: options.unrooted or genes.is_marked_unrooted,
+    min_support: options.min_support?.value,
   }
 
   map_text = read_text(options.map)
   map = read_map(options.map, map_text, species.tree, genes.tree)
   found = [
-    if options.min_support is none { none } else { warnings.about_supports(genes.tree, rules) },
+    warnings.about_supports(Branches(genes.tree, rules)),
     warnings.about_labels(genes, map.listed),
   ]
 

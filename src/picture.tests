@@ -58,7 +58,8 @@ test "guessed ancestors are marked, and the legend counts them if there are any"
 
   plain = draw(infer(family_of(species, "((a,b),c);")))
   expect not plain.contains("guessed")
-  expect draw(infer(choose(family_of(species, "((a,b),c);"), Rules { is_unrooted: true }))) == plain
+  expect draw(infer(choose(family_of(species, "((a,b),c);"), Rules { ignores_root: true })))
+    == plain
 }
 
 test "a trimmed picture is that of a tree that's cut down by hand" {

@@ -1,8 +1,7 @@
 // Finds signs that a gene file, though it's valid, wasn't read as its owner meant.
-import ./branches { Rules }
+import ./branches { Branches }
 import ./newick { Parsed }
 import ./support
-import ./tree { Tree }
 
 pub type Warning = wrong_scale | no_supports | missing_comma(label: Text)
 
@@ -18,13 +17,14 @@ pub fn Warning.message(self) -> Text {
   }
 }
 
-// Says whether the tree's supports don't suit the --min-support that was given.
-pub fn about_supports(genes: Tree, rules: Rules) -> Warning? {
-  inner = branches.inner(genes, rules)
+// Says whether the tree's supports don't suit --min-support, if that was given.
+pub fn about_supports(branches: Branches) -> Warning? {
+  minimum = try branches.rules.min_support
+  inner = branches.inner()
   if inner.is_empty() { return none }
-  supports = inner.filter_map(branch => support.of_label(genes.nodes[branch].name))
+  supports = inner.filter_map(branch => support.of_label(branches.genes.nodes[branch].name))
   highest = supports.max() else return :no_supports
-  if rules.min_support > 1.0 and highest <= 1.0 { :wrong_scale } else { none }
+  if minimum > 1.0 and highest <= 1.0 { :wrong_scale } else { none }
 }
 
 // Names the first label that seems to be a gene. That's one that the map lists, and that's neither
