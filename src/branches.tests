@@ -1,8 +1,10 @@
 import ./newick
+import ./samples { in_one_species }
 
 fn labeled(file: Str, chosen: Str) -> Text? {
-  genes = newick.parse(file, :genes).tree
-  newick.write(try Branches(genes, Rules {}).label(newick.parse(chosen, :genes).tree))
+  genes = newick.parse_genes(chosen).tree
+  evidence = try Branches(newick.parse_genes(file), Rules {}).evidence_for(genes)
+  newick.write(in_one_species(genes, evidence))
 }
 
 test "a branch is found by its genes, in any order" {

@@ -4,29 +4,45 @@
 // of a best tree. Each weak branch is then kept if one of those trees has it, which may rule out
 // some of the roots.
 import ./branches { Branches, Rules }
-import ./family { Family }
+import ./family { Evidence, Family }
 import ./forks { Cost }
+import ./gene_file { GeneFile }
 import ./skeleton { Arm, Skeleton }
 import ./tree { Tree }
 
-// Returns the family with the chosen tree in place of the file's.
-pub fn choose(take file: Family, rules: Rules) -> Family {
-  written = Branches(file.genes, rules)
-  if not written.leave_a_choice() { return file }
+// `homes` has the species of each node of the file.
+pub fn choose(
+  take species: Tree,
+  take file: GeneFile,
+  take homes: List<Size?>,
+  rules: Rules,
+) -> Family {
+  written = Branches(file, rules)
+  if not written.leave_a_choice() { return as_written(species, file, homes) }
 
-  var kept = Skeleton(file, written.required())
-  var roots: List<Size> = if written.is_unrooted { best_roots(kept) } else { [file.genes.root()] }
+  genes = best_tree(species, written, homes)
+  evidence = written.evidence_for(genes)
+    else panic("the chosen tree has each gene once, and every required branch")
+
+  chosen_homes =
+    genes.nodes.map(node => if node.fork is none { homes[file.tips[node.name]] } else { none })
+  Family { species, genes, homes: chosen_homes, evidence }
+}
+
+fn as_written(take species: Tree, take file: GeneFile, take homes: List<Size?>) -> Family {
+  evidence = file.supports.map(support => Evidence.in_file(support?.written))
+  Family { species, genes: take file.tree, homes, evidence }
+}
+
+fn best_tree(species: Tree, written: Branches, homes: [Size?]) -> Tree {
+  genes = written.file.tree
+  var kept = Skeleton(species, genes, homes, written.required())
+  var roots: List<Size> = if written.is_unrooted { best_roots(kept) } else { [genes.root()] }
   for branch in written.weak() { keep_if_free(edit kept, edit roots, branch) }
   if written.spare_side is some(side) { keep_if_free(edit kept, edit roots, side) }
 
   // The written root is the last node, so it's chosen if it can be.
-  genes = written.label(kept.resolve(roots[roots.size - 1]))
-    else panic("the chosen tree has each gene once, and every required branch")
-
-  tips = file.genes.tips_by_name()
-  homes =
-    genes.nodes.map(node => if node.fork is none { file.homes[tips[node.name]] } else { none })
-  Family { species: file.species, genes, homes }
+  kept.resolve(roots[roots.size - 1])
 }
 
 // Lists the ancestors whose forks can hold the root of a best tree.
@@ -34,8 +50,8 @@ pub fn choose(take file: Family, rules: Rules) -> Family {
 // A fork's children are all of its arms if it holds the root, and otherwise all but the one that
 // leads there. So moving the root to the next fork changes the cost of just those two.
 fn best_roots(kept: Skeleton) -> List<Size> {
-  genes = kept.family.genes
-  species = kept.family.species
+  genes = kept.genes
+  species = kept.species
 
   // How much more the best tree costs with its root at each ancestor than at the top.
   var extra = List<Cost>.filled(genes.size(), 0)
@@ -78,7 +94,7 @@ fn keep_if_free(edit kept: Skeleton, edit roots: List<Size>, branch: Size) {
 
 // `branch` has just been kept, which split a fork in two. No other fork's cost has changed.
 fn roots_that_allow(kept: Skeleton, roots: [Size], branch: Size) -> List<Size> {
-  genes = kept.family.genes
+  genes = kept.genes
   (up, down) = (kept.arm(branch, is_up: true), kept.arm(branch, is_up: false))
   (upper, lower) = (kept.arms_beyond(up), kept.arms_beyond(down))
 
@@ -92,7 +108,7 @@ fn roots_that_allow(kept: Skeleton, roots: [Size], branch: Size) -> List<Size> {
     answers.get_or_insert_by(
       (is_below, toward?.home),
       () => can_split(
-        kept.family.species,
+        kept.species,
         homes_of(near, but: toward?.branch),
         homes_of(far),
         far_home: if is_below { up.home } else { down.home },

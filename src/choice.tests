@@ -4,7 +4,7 @@ import ./samples { family_of }
 const vertebrates = "(((H,M),C),Z);"
 
 fn chosen(genes: Str, rules: Rules = Rules {}) -> Text {
-  newick.write(choose(family_of(vertebrates, genes), rules).genes).trim_suffix(";\n")
+  newick.write(family_of(vertebrates, genes, rules)).trim_suffix(";\n")
 }
 
 test "a fork is resolved to fit the species, and its new ancestors are guesses" {

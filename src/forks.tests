@@ -4,7 +4,7 @@ import ./samples { Sample }
 
 // Resolves a fork whose children have these species nodes as their names and homes.
 fn resolved(species_text: Str, names: [Str]) -> Text {
-  species = newick.parse(species_text, :species).tree
+  species = newick.parse_species(species_text)
   var texts: List<Text> = names.map(name => "{name}")
   children = List.filled_by(names.size, id => Child {
     id,

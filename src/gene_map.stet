@@ -1,11 +1,12 @@
 // Reads the map, in which each line has a gene's name and then its species'.
+import ./gene_file { GeneFile }
 import ./names
 import ./tree { Tree }
 
 const line_enders = ascii_set("\r\n")
 
 pub data GeneMap {
-  homes: List<Size?>,  // The species of each node of the gene tree. An ancestor has none.
+  homes: List<Size?>,  // The species of each node of the gene file. An ancestor has none.
   listed: List<Str>,   // Every gene that's given a species, whether or not it's in the tree.
 }
 
@@ -28,16 +29,15 @@ pub fn MapError.message(self) -> Text {
 
 // Genes that aren't in the tree are skipped, so that one map can serve many families. That skips a
 // # comment too, and still lets a gene's name begin with #.
-pub fn read(text: Str, species: Tree, genes: Tree) -> GeneMap {
+pub fn read(text: Str, species: Tree, genes: GeneFile) -> GeneMap {
   from text
 
   species_tips = species.tips_by_name()
-  gene_tips = genes.tips_by_name()
   is_spreadsheet = Lines(text).any(fills_three_columns)
-  var homes = List<Size?>.filled(genes.size(), none), listed = List<Str>()
+  var homes = List<Size?>.filled(genes.tree.size(), none), listed = List<Str>()
   for index, line in Lines(text) {
     row = split_row(line, number: index + 1) else continue
-    gene = gene_tips.get(row.gene)
+    gene = genes.tips.get(row.gene)
     species_name = row.species_name(must_be_next: is_spreadsheet and gene is not none) else continue
     listed.push(row.gene)
     if gene is some(tip) {
@@ -52,7 +52,7 @@ pub fn read(text: Str, species: Tree, genes: Tree) -> GeneMap {
     }
   }
 
-  for name, tip in gene_tips {
+  for name, tip in genes.tips {
     if homes[tip] is none { fail MapError.unlisted_gene(name) }
   }
 

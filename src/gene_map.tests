@@ -3,8 +3,8 @@ import ./newick
 
 // Returns the species of each gene, or why the map was refused.
 fn homes_from(map: Str) -> Text {
-  species = newick.parse("((Cat,'Red fox')Carnivores,Mouse);", :species).tree
-  genes = newick.parse("((a,b)ab,'c 1');", :genes).tree
+  species = newick.parse_species("((Cat,'Red fox')Carnivores,Mouse);")
+  genes = newick.parse_genes("((a,b)ab,'c 1');")
   homes = read(map, species, genes).homes catch e { return e.message() }
   homes.filter_map(home => home).map(home => species.nodes[home].name).join(",")
 }
@@ -26,8 +26,8 @@ test "comments, blank lines, repeats and other genes are skipped" {
 }
 
 test "every gene that's given a species is listed, in the tree or not" {
-  species = newick.parse("Cat;", :species).tree
-  map = read("#note\n#of genes\nz Yeti\n\na Cat\n", species, newick.parse("a;", :genes).tree)
+  species = newick.parse_species("Cat;")
+  map = read("#note\n#of genes\nz Yeti\n\na Cat\n", species, newick.parse_genes("a;"))
   expect map.listed == ["#of", "z", "a"]
 }
 
@@ -111,17 +111,17 @@ test "whatever their names, genes get the species that the map gives" (
   genes = gene_names.map(name => spelled(name))
   species = species_names.map(name => spelled(name))
   if not can_be_told_apart(genes) {
-    expect newick.parse(pair_of(genes), :genes) fails scan.ParseError { .. }
+    expect newick.parse_genes(pair_of(genes)) fails scan.ParseError { .. }
     return
   }
 
   if not can_be_told_apart(species_names.map(name => respelled(name, :space))) {
-    expect newick.parse(pair_of(species), :species) fails scan.ParseError { .. }
+    expect newick.parse_species(pair_of(species)) fails scan.ParseError { .. }
     return
   }
 
-  species_tree = newick.parse(pair_of(species), :species).tree
-  gene_tree = newick.parse(pair_of(genes), :genes).tree
+  species_tree = newick.parse_species(pair_of(species))
+  gene_tree = newick.parse_genes(pair_of(genes))
   gaps: [Letter?; 3] = [none, :space, :underscore]
   for gap in gaps {
     listed = species_names.map(name => respelled(name, gap))
@@ -198,8 +198,8 @@ test "in a map that fills three columns, a species only comes from the column af
   ]
   rows.insert(each(0, 2), other)
 
-  species = newick.parse("(Cat,Mouse);", :species).tree
-  genes = newick.parse("(a,#b);", :genes).tree
+  species = newick.parse_species("(Cat,Mouse);")
+  genes = newick.parse_genes("(a,#b);")
   text = rows.map(row => row.text()).join("\n")
   map = read(text, species, genes) catch e {
     expect e.message().cut(':').0 == expected_from(rows)

@@ -19,17 +19,18 @@ pub fn of_events(history: History) -> List<Bool> {
   }
 
   claim every at, is_guess in result {
-    every gene, node in history.family.genes.nodes {
+    every gene, evidence in history.family.evidence {
       if is_ancestor(history.events, at) and traces(history.family, history.events, at, gene) {
-        is_guess == node.is_guessed
+        is_guess == (evidence is :guessed)
       }
     }
   }
 
-  nodes = history.family.genes.nodes
   genes = genes_reached(history)
   List.filled_by(history.events.size, at => {
-    parts_survivors(history.events, at) and genes[at] is some(gene) and nodes[gene].is_guessed
+    parts_survivors(history.events, at)
+      and genes[at] is some(gene)
+      and history.family.evidence[gene] is :guessed
   })
 }
 

@@ -3,14 +3,16 @@
 // This is the only module that reads or writes anything.
 import cli
 import io
+import scan
 import system
 import ./branches { Branches, Rules }
 import ./choice
 import ./family { Family }
+import ./gene_file { GeneFile }
 import ./gene_map { GeneMap }
 import ./history
 import ./ledger
-import ./newick { Parsed }
+import ./newick
 import ./picture
 import ./scope { Scope }
 import ./support
@@ -68,15 +70,15 @@ fn read_text(file: cli.File) -> Text {
   text.trim_prefix("\u{feff}")  // Some editors begin a file with a byte-order mark.
 }
 
-fn read_tree(file: cli.File, subject: newick.Subject) -> Parsed {
+fn read_tree<T: Owned>(file: cli.File, parse: fn(Str) -> T fails scan.ParseError) -> T {
   text = read_text(file)
-  newick.parse(text, subject) catch e {
+  parse(text) catch e {
     message = "{file.text()}: line {e.line}, column {e.column}: {e.message}"
     fail Failure { problem: :wrong_input, message }
   }
 }
 
-fn read_map(file: cli.File, text: Str, species: Tree, genes: Tree) -> GeneMap {
+fn read_map(file: cli.File, text: Str, species: Tree, genes: GeneFile) -> GeneMap {
   from text
 
   gene_map.read(text, species, genes) catch e {
@@ -101,7 +103,7 @@ fn write_output(options: Options, output: Str) {
 }
 
 fn show(options: Options, family: Family) -> Text {
-  if options.as_tree { return newick.write(family.genes) }
+  if options.as_tree { return newick.write(family) }
   inferred = history.infer(family)
   scope: Scope = if options.trim { :trimmed } else { :whole }
   if options.as_table { ledger.as_table(inferred, scope) } else { picture.draw(inferred, scope) }
@@ -117,22 +119,19 @@ fn run(options: Options) {
   claim if fails { warn never called }
   claim never uses Log except [warn]
 
-  species = read_tree(options.species, :species)
-  genes = read_tree(options.genes, :genes)
-  rules = Rules {
-    ignores_root: options.unrooted or genes.is_marked_unrooted,
-    min_support: options.min_support?.value,
-  }
-
+  species = read_tree(options.species, newick.parse_species)
+  genes = read_tree(options.genes, newick.parse_genes)
   map_text = read_text(options.map)
-  map = read_map(options.map, map_text, species.tree, genes.tree)
+  map = read_map(options.map, map_text, species, genes)
+
+  rules = Rules { ignores_root: options.unrooted, min_support: options.min_support?.value }
   found = [
-    warnings.about_supports(Branches(genes.tree, rules)),
+    warnings.about_supports(Branches(genes, rules)),
     warnings.about_labels(genes, map.listed),
   ]
+  family = choice.choose(species, genes, take map.homes, rules)
 
-  family = Family { species: take species.tree, genes: take genes.tree, homes: take map.homes }
-  write_output(options, show(options, choice.choose(family, rules)))
+  write_output(options, show(options, family))
   for warning in found.filter_map(warning => warning) { warn(options.genes, warning) }
 }
 

@@ -1,7 +1,7 @@
 import ./newick
 
 test "an ancestor without a name, or with a support value, is named by its descendants" {
-  species = newick.parse("(((Mus_musculus,9606)0.9/87,Hen)Amniota,Frog);", :species).tree
+  species = newick.parse_species("(((Mus_musculus,9606)0.9/87,Hen)Amniota,Frog);")
   expect of_branches(species) == [
     "Mus musculus",
     "9606",
@@ -20,7 +20,7 @@ test "a support value is one number or several, each with an optional exponent a
 
 // Returns what the table calls each ancestor.
 fn ancestors_in(text: Str) -> List<Text> {
-  species = newick.parse(text, :species).tree
+  species = newick.parse_species(text)
   var ancestors = List<Text>()
   for node, name in of_branches(species) {
     if not species.is_tip(node) { ancestors.push(name) }

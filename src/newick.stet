@@ -1,28 +1,71 @@
 // Reads and writes a tree in the Newick format, such as `((Human:0.1,Mouse:0.3)Mammals,Chicken);`.
 import scan
 import unicode
+import ./family { Evidence, Family }
+import ./gene_file { GeneFile }
 import ./names
-import ./support
-import ./tree { Builder, Node, Tree }
+import ./support { Support }
+import ./tree { Builder, Tree }
 
 const name_enders = ascii_set("()[]':;, \t\r\n")
 
-// What a tree's tips are, which decides how its names are read.
-pub type Subject = species | genes
+// An ancestor takes the first of its labels that's a name.
+pub fn parse_species(text: Str) -> Tree {
+  parsed = parse(text, :species)
+  var builder = take parsed.builder
+  for label in take parsed.labels {
+    if not names.is_support_value(label.text) {
+      builder.name_if_unnamed(label.node, take label.text)
+    }
+  }
 
-// A file's tree, and what else the file says about it.
-pub data Parsed {
-  tree: Tree,
+  builder.finish()
+}
+
+// A branch takes the first of its lowest supports.
+pub fn parse_genes(text: Str) -> GeneFile {
+  Parsed { builder, tips, labels, fillers, is_marked_unrooted } = parse(text, :genes)
+  tree = builder.finish()
+  var is_filler = List.filled(tree.size(), false)
+  for node in fillers { is_filler[node] = true }
+
+  var supports = List<Support?>.filled(tree.size(), none), other_labels = List<Text>()
+  for label in take labels {
+    node = label.node
+    value = support.of_label(label.text) else {
+      other_labels.push(take label.text)
+      continue
+    }
+
+    if tree.is_tip(node) or node == tree.root() { continue }
+    found: Support? = Support { value, written: take label.text }
+    if support.is_lower(found, supports[node]) { supports[node] = found }
+  }
+
+  GeneFile { tree, is_filler, supports, tips, other_labels, is_marked_unrooted }
+}
+
+// What a tree's tips are, which decides how its names are read and whether it has to be rooted.
+type Subject = species | genes
+
+// What follows a closing parenthesis. Parentheses around a single child add no ancestor, so their
+// label is the child's, and a node may have several.
+data Label { node: Size, text: Text }
+
+// A tree's shape and its tips' names, with labels that haven't yet been given a meaning.
+data Parsed {
+  builder: Builder,
+  tips: Map<Text, Size>,
+  labels: List<Label>,
+  fillers: List<Size>,  // The nodes that were added to hold a fork of three or more as pairs.
   is_marked_unrooted: Bool,
-  gene_labels: Set<Text>,  // Each label after a parenthesis, in order, even if no node keeps it.
 }
 
 // Branch lengths and [comments] are dropped, except for a leading [&U]. Every tip needs a name of
 // its own.
-// A gene fork of three or more becomes pairs in its written order, with guessed ancestors.
-pub fn parse(text: Str, subject: Subject) -> Parsed {
+fn parse(text: Str, subject: Subject) -> Parsed {
   var input = scan.new(text, scan.Comments { open: "[", close: "]" })
-  var builder = Builder(), tip_names = Set<Text>(), gene_labels = Set<Text>()
+  var builder = Builder(), tips = Map<Text, Size>(), labels = List<Label>(), fillers = List<Size>()
 
   // There's an item for each open parenthesis, which says whether it has had a comma.
   var open = List<Bool>()
@@ -35,18 +78,14 @@ pub fn parse(text: Str, subject: Subject) -> Parsed {
 
   loop {
     while input.eat_token("(") { open.push(false) }
-    builder.add_tip(read_tip(edit input, subject, edit tip_names))
+    name = read_tip(edit input, subject, tips)
+    builder.add_tip(name)
+    tips[name] = builder.last()
 
     while not open.is_empty() and input.eat_token(")") {
-      name = read_ancestor(edit input, subject)
-      if subject is :genes and not name.is_empty() { gene_labels.add(name) }
-
-      // Parentheses around a single child add no ancestor, but may label the child.
-      if open.pop() == true {
-        builder.join(name)
-      } else if takes_label(builder.last(), name, subject) {
-        builder.rename_last(name)
-      }
+      if open.pop() == true { builder.join() }
+      label = read_label(edit input, subject)
+      if not label.is_empty() { labels.push(Label { node: builder.last(), text: label }) }
     }
 
     has_comma = open.last() else break
@@ -57,7 +96,8 @@ pub fn parse(text: Str, subject: Subject) -> Parsed {
     if has_comma {
       if subject is :species { fail input.error(too_many_children(is_root: open.size == 1)) }
 
-      builder.guess()
+      builder.join()
+      fillers.push(builder.last())
     }
 
     input.expect_token(",")
@@ -67,18 +107,12 @@ pub fn parse(text: Str, subject: Subject) -> Parsed {
   _ = input.eat_token(";")
   if input.skip_to_token() is not none { fail input.error("expected nothing after the tree") }
 
-  Parsed { tree: builder.finish(), is_marked_unrooted, gene_labels }
+  Parsed { builder, tips, labels, fillers, is_marked_unrooted }
 }
 
 // `lead` is the spaces and comments before a tree. Comments don't nest, so each ] ends one.
 fn has_unrooted_mark(lead: Str) -> Bool {
   lead.split(']').any(comment => comment.trim_start().equals_no_case_ascii("[&U"))
-}
-
-// A tip always has a name already. A gene ancestor keeps the lowest support on its branch.
-fn takes_label(only_child: Node, label: Str, subject: Subject) -> Bool {
-  if only_child.name.is_empty() { return true }
-  subject is :genes and only_child.fork is not none and support.is_lower(label, only_child.name)
 }
 
 fn too_many_children(is_root: Bool) -> Str {
@@ -89,20 +123,13 @@ fn too_many_children(is_root: Bool) -> Str {
   }
 }
 
-fn read_tip(edit input: scan.Scanner, subject: Subject, edit seen: Set<Text>) -> Text {
+fn read_tip(edit input: scan.Scanner, subject: Subject, seen: Map<Text, Size>) -> Text {
   _ = input.skip_to_token()
   start = input.offset()
   name = read_label(edit input, subject)
   if name.is_blank() { fail input.error_at(start, "expected a name") }
   if seen.has(name) { fail input.error_at(start, "two tips are named '{name}'") }
-  seen.add(name)
   name
-}
-
-// Returns the name that follows a closing parenthesis, which is empty if there's none.
-fn read_ancestor(edit input: scan.Scanner, subject: Subject) -> Text {
-  name = read_label(edit input, subject)
-  if subject is :species and names.is_support_value(name) { "" } else { name }
 }
 
 // Reads a name and a branch length, either of which may be missing, and returns the name.
@@ -149,8 +176,9 @@ fn read_quoted(edit input: scan.Scanner) -> Text {
   pieces.join("'")
 }
 
-// Returns a gene tree as one line, with its supports, a ? for each guess and no other labels.
-pub fn write(genes: Tree) -> Text {
+// Returns the gene tree as one line, with its supports, a ? for each guess and no other labels.
+pub fn write(family: Family) -> Text {
+  genes = family.genes
   var opening = List<Size>.filled(genes.size(), 0)
   for node in genes.nodes {
     if node.fork is not none { opening[node.first] += 1 }
@@ -162,17 +190,19 @@ pub fn write(genes: Tree) -> Text {
       if at > 0 { text.add(",") }
       text.add("(".repeat(opening[at]) + quoted_if_needed(node.name))
     } else {
-      text.add("){label_to_write(node)}")
+      text.add("){label_to_write(family.evidence[at])}")
     }
   }
 
   text + ";\n"
 }
 
-fn label_to_write(ancestor: Node) -> Str {
-  if ancestor.is_guessed { return "?" }
-  has_support = ancestor.parent is not none and support.of_label(ancestor.name) is not none
-  if has_support { ancestor.name } else { "" }
+fn label_to_write(evidence: Evidence) -> Str {
+  match evidence {
+    :guessed => "?"
+    :in_file(some(written)) => written
+    :in_file(none) => ""
+  }
 }
 
 fn quoted_if_needed(name: Str) -> Text {

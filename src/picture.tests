@@ -1,5 +1,4 @@
 import ./branches { Rules }
-import ./choice { choose }
 import ./history { infer }
 import ./samples { Sample, family_from, family_of }
 
@@ -51,15 +50,14 @@ test "the legend counts each kind of event" {
 
 test "guessed ancestors are marked, and the legend counts them if there are any" {
   species = "((A,B),C);"
-  svg = draw(infer(choose(family_of(species, "(a1,a2,b,c);"), Rules {})))
+  svg = draw(infer(family_of(species, "(a1,a2,b,c);")))
   expect layer(svg, "events").count(`height="11"`) == 1
     and layer(svg, "events").count(`r="5.5"`) == 1
   expect layer(svg, "legend").contains(">2 guessed ancestors (1 duplication, 1 speciation): not in")
 
   plain = draw(infer(family_of(species, "((a,b),c);")))
   expect not plain.contains("guessed")
-  expect draw(infer(choose(family_of(species, "((a,b),c);"), Rules { ignores_root: true })))
-    == plain
+  expect draw(infer(family_of(species, "((a,b),c);", Rules { ignores_root: true }))) == plain
 }
 
 test "a trimmed picture is that of a tree that's cut down by hand" {

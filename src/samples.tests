@@ -1,21 +1,29 @@
 // Gene families for the tests of other modules.
 import random
-import ./family { Family }
+import ./branches { Rules }
+import ./choice
+import ./family { Evidence, Family }
 import ./gene_map
 import ./newick
+import ./tree { Tree }
 
 // Each gene is from the species that its first letter names, so a1 and a2 are from A.
-pub fn family_of(species: Str, genes: Str) -> Family {
-  gene_tree = newick.parse(genes, :genes).tree
-  tips = gene_tree.nodes.filter(node => node.fork is none)
-  map = tips.map(tip => "{tip.name} {tip.name.first_bytes(1).upper_ascii()}").join("\n")
-  family_from(species, genes, map)
+pub fn family_of(species: Str, genes: Str, rules: Rules = Rules {}) -> Family {
+  tips = newick.parse_genes(genes).tips
+  map = tips.keys().map(tip => "{tip} {tip.first_bytes(1).upper_ascii()}").join("\n")
+  family_from(species, genes, map, rules)
 }
 
-pub fn family_from(species_text: Str, genes_text: Str, map: Str) -> Family {
-  species = newick.parse(species_text, :species).tree
-  genes = newick.parse(genes_text, :genes).tree
-  Family { species, genes, homes: gene_map.read(map, species, genes).homes }
+pub fn family_from(species_text: Str, genes: Str, map: Str, rules: Rules = Rules {}) -> Family {
+  species = newick.parse_species(species_text)
+  file = newick.parse_genes(genes)
+  choice.choose(species, file, gene_map.read(map, species, file).homes, rules)
+}
+
+// For tests of the gene tree alone.
+pub fn in_one_species(genes: Tree, evidence: [Evidence]) -> Family {
+  homes = genes.nodes.map(node => if node.fork is none { some(Size(0)) } else { none })
+  Family { species: newick.parse_species("A;"), genes, homes, evidence }
 }
 
 type SpeciesCount = Int where 1 <= it <= 7

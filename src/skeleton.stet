@@ -2,7 +2,6 @@
 //
 // A branch goes by the gene node below it. A fork is a group of ancestors that are joined by
 // branches that aren't kept, and goes by any of them.
-import ./family { Family }
 import ./forks { Child, shared_home }
 import ./tree { Builder, Fork, Tree }
 
@@ -10,34 +9,40 @@ import ./tree { Builder, Fork, Tree }
 pub data Arm { branch: Size, is_up: Bool, home: Size }
 
 pub type Skeleton {
-  pub readonly family: read Family,
+  pub readonly species: read Tree,
+  pub readonly genes: read Tree,  // The file's tree, with its fillers.
   pub readonly is_kept: List<Bool>,
   home_below: List<Size>,
   home_outside: List<Size>,  // For the genes that aren't below each node. The root's is unused.
 }
 
-pub fn Skeleton.new(family: Family, take is_kept: List<Bool>) -> Skeleton {
+pub fn Skeleton.new(
+  species: Tree,
+  genes: Tree,
+  homes: [Size?],
+  take is_kept: List<Bool>,
+) -> Skeleton {
   var home_below = List<Size>()
-  for at, node in family.genes.nodes {
+  for at, node in genes.nodes {
     home_below.push(match node.fork {
-      some(pair) => shared_home(family.species, home_below[pair.upper], home_below[pair.lower])
-      none => family.homes[at] else panic("a tip has a home")
+      some(pair) => shared_home(species, home_below[pair.upper], home_below[pair.lower])
+      none => homes[at] else panic("a tip has a home")
     })
   }
 
   var home_outside = copy home_below
-  for at, node in reverse family.genes.nodes {
+  for at, node in reverse genes.nodes {
     pair = node.fork else continue
     for (child, sibling) in [(pair.upper, pair.lower), (pair.lower, pair.upper)] {
       home_outside[child] = if node.parent is none {
         home_below[sibling]
       } else {
-        shared_home(family.species, home_outside[at], home_below[sibling])
+        shared_home(species, home_outside[at], home_below[sibling])
       }
     }
   }
 
-  Skeleton { family, is_kept, home_below, home_outside }
+  Skeleton { species, genes, is_kept, home_below, home_outside }
 }
 
 pub fn Skeleton.arm(self, branch: Size, is_up: Bool) -> Arm {
@@ -53,7 +58,7 @@ pub fn Skeleton.arms_below(self, ancestor: Size) -> List<Arm> {
     if node != ancestor and @is_kept[node] {
       arms.push(@arm(node, is_up: false))
     } else {
-      pair = @family.genes.nodes[node].fork else panic("a tip's branch is kept")
+      pair = @genes.nodes[node].fork else panic("a tip's branch is kept")
       pending.extend([pair.lower, pair.upper])
     }
   }
@@ -64,42 +69,40 @@ pub fn Skeleton.arms_below(self, ancestor: Size) -> List<Arm> {
 // The arms of an ancestor's fork, in the order of their branches, so that any that goes up is last.
 pub fn Skeleton.arms_of(self, ancestor: Size) -> List<Arm> {
   var top = ancestor
-  while not @is_kept[top] and @family.genes.nodes[top].parent is some(parent) { top = parent }
+  while not @is_kept[top] and @genes.nodes[top].parent is some(parent) { top = parent }
 
   var arms = @arms_below(top)
-  if top != @family.genes.root() { arms.push(@arm(top, is_up: true)) }
+  if top != @genes.root() { arms.push(@arm(top, is_up: true)) }
   arms
 }
 
 // The other arms of the fork that an arm leads to.
 pub fn Skeleton.arms_beyond(self, arm: Arm) -> List<Arm> {
   if not arm.is_up { return @arms_below(arm.branch) }
-  parent = @family.genes.nodes[arm.branch].parent else panic("no arm goes up from the root")
+  parent = @genes.nodes[arm.branch].parent else panic("no arm goes up from the root")
   @arms_of(parent).filter(other => other.branch != arm.branch)
 }
 
 // Returns the best tree of pairs that has the kept branches, and whose root is in the same fork as
-// the ancestor `root`, or on one of that fork's arms. Its ancestors have no labels.
+// the ancestor `root`, or on one of that fork's arms.
 pub fn Skeleton.resolve(self, root: Size) -> Tree {
-  genes = @family.genes
-
   // Each fork is listed after the one that leads to it, with the branch between them.
-  var found: List<(Size, List<Arm>)> = [(genes.root(), @arms_of(root))], done = 0
+  var found: List<(Size, List<Arm>)> = [(@genes.root(), @arms_of(root))], done = 0
   while done < found.size {
     for arm in copy found[done].1 {
-      if not genes.is_tip(arm.branch) { found.push((arm.branch, @arms_beyond(arm))) }
+      if not @genes.is_tip(arm.branch) { found.push((arm.branch, @arms_beyond(arm))) }
     }
 
     done += 1
   }
 
-  var pairs = Pairs(genes), reached_by = List.filled_by(genes.size(), node => Size(node))
+  var pairs = Pairs(@genes), reached_by = List.filled_by(@genes.size(), node => Size(node))
   for (branch, arms) in reverse found {
     children = arms.map(arm => Child { id: reached_by[arm.branch], home: arm.home })
-    reached_by[branch] = forks.resolve(@family.species, children, (a, b) => pairs.join(a, b))
+    reached_by[branch] = forks.resolve(@species, children, (a, b) => pairs.join(a, b))
   }
 
-  pairs.as_tree(reached_by[genes.root()])
+  pairs.as_tree(reached_by[@genes.root()])
 }
 
 // Subtrees that are joined in any order. A gene's id is its node in `genes`, and pairs come after
@@ -131,7 +134,7 @@ fn Pairs.as_tree(self, root: Size) -> Tree {
 
   var builder = Builder()
   for id in reverse ids {
-    if id < @genes.size() { builder.add_tip(@genes.nodes[id].name) } else { builder.join("") }
+    if id < @genes.size() { builder.add_tip(@genes.nodes[id].name) } else { builder.join() }
   }
 
   builder.finish()

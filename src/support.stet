@@ -1,6 +1,9 @@
 // Reads support values, such as 95%, 1e-05 or 0.9/87.
 const exponent_marks = ascii_set("eE")
 
+// `written` is the whole label, as --tree gives it back.
+pub data Support { value: F64, written: Text }
+
 // Returns the support that an ancestor's label gives its branch. Of several numbers, the last
 // counts.
 pub fn of_label(label: Str) -> F64? {
@@ -14,10 +17,10 @@ pub fn number(text: Str) -> F64? {
   text.trim_suffix("%").to_float() else F64.infinity()
 }
 
-// Whether `label` gives a support, and `other` gives a higher one or none.
-pub fn is_lower(label: Str, other: Str) -> Bool {
-  value = of_label(label) else return false
-  other_value = of_label(other) else return true
+// Whether `support` is one, and `other` is a higher one or none.
+pub fn is_lower(support: Support?, other: Support?) -> Bool {
+  value = support?.value else return false
+  other_value = other?.value else return true
   value < other_value
 }
 

@@ -8,7 +8,10 @@ test "any other label gives no support" {
   expect of_label(each("", "?", "n1", "-1", "+1", "95/", "/95", "x/95", "1.2.3", "inf")) is none
 }
 
+fn labeled(written: Str) -> Support? { Support { value: try of_label(written), written } }
+
 test "a label with no support is never the lower one" {
-  expect is_lower("99/9", "10") and is_lower("100", "name")
-  expect not is_lower("10", "10.0") and not is_lower("", "10") and not is_lower("", "")
+  expect is_lower(labeled("99/9"), labeled("10")) and is_lower(labeled("100"), labeled("name"))
+  expect not is_lower(labeled("10"), labeled("10.0"))
+  expect not is_lower(labeled(""), labeled(each("10", "")))
 }

@@ -7,12 +7,11 @@
 pub data Fork { upper: Size, lower: Size }
 
 pub data Node {
-  name: Text,
+  name: Text,   // Every tip has one, and a species ancestor may.
   fork: Fork?,  // A tip has none.
   first: Size,  // Where this node's subtree starts in the list. That's always a tip.
   parent: Size? = none,
   depth: Size = 0,
-  is_guessed: Bool = false,  // Whether this is a gene ancestor that the file doesn't have.
 }
 
 pub type Tree { pub readonly nodes: List<Node> }
@@ -133,24 +132,20 @@ pub fn Builder.add_tip(edit self, name: Str) {
 }
 
 // Gives the last two subtrees a parent.
-pub fn Builder.join(edit self, name: Str) {
+pub fn Builder.join(edit self) {
   lower = @nodes.size - 1
   upper = @nodes[lower].first - 1
   @nodes[upper].parent = @nodes.size
   @nodes[lower].parent = @nodes.size
-  @nodes.push(Node { name, fork: Fork { upper, lower }, first: @nodes[upper].first })
-}
-
-// Gives the last two subtrees a parent that isn't in the file.
-pub fn Builder.guess(edit self) {
-  @join("")
-  @nodes[@nodes.size - 1].is_guessed = true
+  @nodes.push(Node { name: "", fork: Fork { upper, lower }, first: @nodes[upper].first })
 }
 
 // The root of the last subtree.
-pub fn Builder.last(self) -> read Node { @nodes[@nodes.size - 1] }
+pub fn Builder.last(self) -> Size { @nodes.size - 1 }
 
-pub fn Builder.rename_last(edit self, name: Str) { @nodes[@nodes.size - 1].name = name }
+pub fn Builder.name_if_unnamed(edit self, node: Size, take name: Text) {
+  if @nodes[node].name.is_empty() { @nodes[node].name = name }
+}
 
 // All the subtrees have to have been joined into one.
 pub fn Builder.finish(take self) -> Tree {

@@ -2,7 +2,7 @@
 fn five_tips() -> Tree {
   var builder = Builder()
   for name in ["a", "b", "ab", "c", "d", "e", "de", "cde", "root"] {
-    if name.size == 1 { builder.add_tip(name) } else { builder.join(name) }
+    if name.size == 1 { builder.add_tip(name) } else { builder.join() }
   }
 
   builder.finish()

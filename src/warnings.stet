@@ -1,7 +1,6 @@
 // Finds signs that a gene file, though it's valid, wasn't read as its owner meant.
 import ./branches { Branches }
-import ./newick { Parsed }
-import ./support
+import ./gene_file { GeneFile }
 
 pub type Warning = wrong_scale | no_supports | missing_comma(label: Text)
 
@@ -22,22 +21,16 @@ pub fn about_supports(branches: Branches) -> Warning? {
   minimum = try branches.rules.min_support
   inner = branches.inner()
   if inner.is_empty() { return none }
-  supports = inner.filter_map(branch => support.of_label(branches.genes.nodes[branch].name))
+  supports = inner.filter_map(branch => branches.file.supports[branch]?.value)
   highest = supports.max() else return :no_supports
   if minimum > 1.0 and highest <= 1.0 { :wrong_scale } else { none }
 }
 
 // Names the first label that seems to be a gene. That's one that the map lists, and that's neither
 // a support nor a tip's name.
-pub fn about_labels(genes: Parsed, listed: [Str]) -> Warning? {
-  in_map = Set.of(listed.filter(gene => genes.gene_labels.has(gene)))
-  if in_map.is_empty() { return none }
-  tips = genes.tree.tips_by_name()
-  for label in genes.gene_labels {
-    if in_map.has(label) and support.of_label(label) is none and not tips.has(label) {
-      return :missing_comma(label)
-    }
-  }
-
-  none
+pub fn about_labels(file: GeneFile, listed: [Str]) -> Warning? {
+  labels = Set.of(file.other_labels.map(label => label[..]))
+  in_map = Set.of(listed.filter(gene => labels.has(gene)))
+  label = try file.other_labels.first_where(label => in_map.has(label) and not file.tips.has(label))
+  :missing_comma(label)
 }

@@ -1,8 +1,8 @@
 import ./branches { Rules }
+import ./newick
 
 fn about(genes: Str, min_support: F64? = 70.0, ignores_root: Bool = false) -> Warning? {
-  tree = newick.parse(genes, :genes).tree
-  about_supports(Branches(tree, Rules { ignores_root, min_support }))
+  about_supports(Branches(newick.parse_genes(genes), Rules { ignores_root, min_support }))
 }
 
 test "the scale is wrong if the minimum is above 1, and no support is" {
