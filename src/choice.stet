@@ -8,6 +8,7 @@ import ./family { Evidence, Family }
 import ./forks { Cost }
 import ./gene_file { GeneFile }
 import ./skeleton { Arm, Skeleton }
+import ./support { Support }
 import ./tree { Tree }
 
 // `homes` has the species of each node of the file.
@@ -30,8 +31,17 @@ pub fn choose(
 }
 
 fn as_written(take species: Tree, take file: GeneFile, take homes: List<Size?>) -> Family {
-  evidence = file.supports.map(support => Evidence.in_file(support?.written))
-  Family { species, genes: take file.tree, homes, evidence }
+  GeneFile { tree, supports, .. } = take file
+  var evidence = List<Evidence>()
+  evidence.reserve(supports.size)
+  for support in take supports {
+    evidence.push(match take support {
+      some(Support { written, .. }) => :in_file(written)
+      none => :in_file(none)
+    })
+  }
+
+  Family { species, genes: tree, homes, evidence }
 }
 
 fn best_tree(species: Tree, written: Branches, homes: [Size?]) -> Tree {

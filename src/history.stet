@@ -118,7 +118,7 @@ pub fn History.duplication_count(self) -> Int {
 
 pub fn History.loss_count(self) -> Int { @events.count(event => event.kind is :loss) }
 
-pub fn infer(family: Family) -> History {
+pub fn infer(take family: Family) -> History {
   claim result.family == family
 
   // The events are as few as in any possible history.
@@ -129,10 +129,11 @@ pub fn infer(family: Family) -> History {
     }
   }
 
-  spell_out(family, reconcile.place(family))
+  placements = reconcile.place(family)
+  spell_out(family, placements)
 }
 
-fn spell_out(family: Family, placements: [Placement]) -> History {
+fn spell_out(take family: Family, placements: [Placement]) -> History {
   proved require is_possible(family, placements)
   proved require every gene, placement in placements {
     is_lowest_cover(family, placement.species, gene)

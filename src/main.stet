@@ -102,7 +102,7 @@ fn write_output(options: Options, output: Str) {
   }
 }
 
-fn show(options: Options, family: Family) -> Text {
+fn show(options: Options, take family: Family) -> Text {
   if options.as_tree { return newick.write(family) }
   inferred = history.infer(family)
   scope: Scope = if options.trim { :trimmed } else { :whole }

@@ -7,8 +7,9 @@ pub data Support { value: F64, written: Text }
 // Returns the support that an ancestor's label gives its branch. Of several numbers, the last
 // counts.
 pub fn of_label(label: Str) -> F64? {
-  if not label.split('/').all(is_number) { return none }
-  number(try label.split('/').last())
+  var last: F64? = none
+  for part in label.split('/') { last = try number(part) }
+  last
 }
 
 // A percent sign doesn't scale the number. One that's too large for a float is above all others.
@@ -27,11 +28,14 @@ pub fn is_lower(support: Support?, other: Support?) -> Bool {
 // A number may have an exponent, and then a percent sign.
 pub fn is_number(text: Str) -> Bool {
   (decimal, exponent) = text.trim_suffix("%").cut_in(exponent_marks)
-  if not is_digits(decimal.replace_first(".", "")) { return false }
+  (whole, fraction) = decimal.cut('.')
+  if decimal is "" | "." or not has_only_digits(whole) or not has_only_digits(fraction else "") {
+    return false
+  }
+
   power = exponent else return true
-  is_digits(power.strip_prefix("+") else power.trim_prefix("-"))
+  digits = power.strip_prefix("+") else power.trim_prefix("-")
+  not digits.is_empty() and has_only_digits(digits)
 }
 
-fn is_digits(text: Str) -> Bool {
-  not text.is_empty() and text.bytes.all(byte => byte.is_digit())
-}
+fn has_only_digits(text: Str) -> Bool { text.bytes.all(byte => byte.is_digit()) }
