@@ -5,8 +5,8 @@ import ./history { Event, History, is_linked }
 import ./lanes { Room, Slot, lane_height }
 import ./lettering
 import ./names
-import ./scope { Scope, is_one_tree }
-import ./tree { Fork, Tree }
+import ./scope { Scope }
+import ./tree { Tree }
 
 // The space between a branch's edge and its nearest lane.
 const padding = 6
@@ -25,8 +25,13 @@ const inset = 14
 pub data Rect { left: Int, right: Int, top: Int, bottom: Int }
 pub data Point { x: Int, y: Int }
 
-// There's a Rect for each species node that's shown, and a Point for each event.
-pub data Layout { branches: List<Rect?>, points: List<Point>, width: Int, height: Int }
+pub type Layout {
+  pub readonly scope: Scope,
+  boxes: List<Rect>,  // For each species node. `branch` gives out only those that are shown.
+  pub readonly points: List<Point>,  // For each event.
+  pub readonly width: Int,
+  pub readonly height: Int,
+}
 
 // The room that a branch and all below it need.
 type Extent {
@@ -51,53 +56,55 @@ pub spec fn is_placed(event: Event, point: Point, branch: Rect) -> Bool {
   is_inside(point, branch) and if event.kind is :speciation(_) { point.x == branch.right }
 }
 
-// Each branch begins after its parent ends.
-pub spec fn run_forward(tree: Tree, branches: [Rect?]) -> Bool {
-  branches.size == tree.size() and every species, node in tree.nodes {
-    if branches[species] is some(branch) {
-      branch.left + column_width <= branch.right
-        and if node.parent is some(parent) and branches[parent] is some(before) {
-          before.right < branch.left
-        }
+// Each branch that's shown begins after its parent ends.
+pub spec fn run_forward(tree: Tree, scope: Scope, boxes: [Rect]) -> Bool {
+  boxes.size == tree.size()
+    and scope.is_shown.size == tree.size()
+    and every species, node in tree.nodes {
+      if scope.shows(species) {
+        boxes[species].left + column_width <= boxes[species].right
+          and if node.parent is some(parent) and scope.shows(parent) {
+            boxes[parent].right < boxes[species].left
+          }
+      }
     }
-  }
 }
 
 pub spec fn is_layout_of(history: History, placed: Layout) -> Bool {
-  run_forward(history.family.species, placed.branches)
+  run_forward(history.family.species, placed.scope, placed.boxes)
     and placed.points.size == history.events.size
     and every at, event in history.events {
-      placed.branches[event.species] is some(branch) and is_placed(event, placed.points[at], branch)
+      placed.scope.shows(event.species)
+        and is_placed(event, placed.points[at], placed.boxes[event.species])
     }
 }
 
 pub fn Layout.branch(self, species: Size) -> Rect {
-  proved require species < @branches.size and @branches[species] is not none
+  proved require species < @boxes.size and species < @scope.is_shown.size and @scope.shows(species)
+  claim result == @boxes[species]
 
-  @branches[species] else panic("the branch is shown")
+  @boxes[species]
 }
 
-pub fn arrange(history: History, scope: Scope = :whole) -> Layout {
-  claim is_layout_of(history, result)
-  claim every species, branch in result.branches {
-    (branch is not none) == scope.shows(history, species)
-  }
+pub fn arrange(history: History, scope: Scope) -> Layout {
+  proved require scope.fits(history)
+  claim is_layout_of(history, result) and result.scope == scope
 
   tree = history.family.species
   assigned = lanes.assign(history)
-  is_shown = scope.shown(history)
-  extents = measure(tree, is_shown, assigned.rooms)
-  branches = place_branches(tree, is_shown, scope.top(history), assigned.rooms, extents)
+  extents = measure(tree, scope, assigned.rooms)
+  boxes = place_branches(tree, scope, assigned.rooms, extents)
 
   var points = List<Point>()
   for at, event in history.events {
     species = event.species
-    branch = branches[species] else panic("a branch with an event is shown")
-    points.push(place_event(event.kind, assigned.slots[at], assigned.rooms[species], branch))
+    points.push(
+      place_event(event.kind, assigned.slots[at], assigned.rooms[species], boxes[species])
+    )
   }
 
-  whole = extents[scope.top(history)]
-  Layout { branches, points, width: whole.length, height: whole.above + whole.below }
+  whole = extents[scope.top]
+  Layout { scope, boxes, points, width: whole.length, height: whole.above + whole.below }
 }
 
 fn thickness(room: Room) -> Size { room.lanes * lane_height + 2 * padding }
@@ -112,20 +119,11 @@ fn shortest_length(tree: Tree, species: Size, room: Room) -> Size {
   max(for_events, lettering.width(name, lettering.ancestor_size) + padding)
 }
 
-// A branch's two children are shown together, or not at all.
-fn shown_fork(tree: Tree, is_shown: [Bool], species: Size) -> Fork? {
-  require species < tree.size() and is_shown.size == tree.size()
-  claim never panics
-
-  sides = try tree.nodes[species].fork
-  if is_shown[sides.upper] { sides } else { none }
-}
-
-fn measure(tree: Tree, is_shown: [Bool], rooms: [Room]) -> List<Extent> {
-  proved require is_shown.size == tree.size()
+fn measure(tree: Tree, scope: Scope, rooms: [Room]) -> List<Extent> {
+  proved require scope.is_shown.size == tree.size()
   claim result.size == tree.size()
   claim every species, extent in result {
-    if shown_fork(tree, is_shown, species) is not none { extent.fork_length > 0 }
+    if scope.shown_fork(tree, species) is not none { extent.fork_length > 0 }
   }
 
   var extents = List<Extent>()
@@ -133,7 +131,7 @@ fn measure(tree: Tree, is_shown: [Bool], rooms: [Room]) -> List<Extent> {
     reach = (thickness(rooms[species]) + branch_gap) / 2
     length = shortest_length(tree, species, rooms[species])
     above = if tree.is_tip(species) { reach } else { reach + lettering.ancestor_size }
-    sides = shown_fork(tree, is_shown, species) else {
+    sides = scope.shown_fork(tree, species) else {
       extents.push(Extent { above, below: reach, length })
       continue
     }
@@ -163,57 +161,57 @@ spec fn can_hold(branch: Rect, room: Room) -> Bool {
 
 // The tips line up on the right. A short path shares its spare length among its branches and forks.
 // An ancestor whose children aren't shown takes no share, so that it doesn't look like a tip.
-fn place_branches(
-  tree: Tree,
-  is_shown: [Bool],
-  first: Size,
-  rooms: [Room],
-  extents: [Extent],
-) -> List<Rect?> {
+fn place_branches(tree: Tree, scope: Scope, rooms: [Room], extents: [Extent]) -> List<Rect> {
   require rooms.size == tree.size()
-  proved require extents.size == tree.size() and is_one_tree(tree, is_shown, first)
+  proved require extents.size == tree.size() and scope.is_one_tree(tree)
   proved require every species, extent in extents {
-    if shown_fork(tree, is_shown, species) is not none { extent.fork_length > 0 }
+    if scope.shown_fork(tree, species) is not none { extent.fork_length > 0 }
   }
 
-  claim run_forward(tree, result)
-  claim every species, branch in result { (branch is not none) == is_shown[species] }
-  claim every species, branch in result {
-    if branch is some(box) { can_hold(box, rooms[species]) }
+  claim run_forward(tree, scope, result)
+  claim every species, box in result {
+    if scope.shows(species) { can_hold(box, rooms[species]) }
   }
 
-  var branches = List<Rect?>.filled(tree.size(), none)
+  var boxes = List.filled(tree.size(), Rect { left: 0, right: 0, top: 0, bottom: 0 })
   var anchors = List.filled(tree.size(), Anchor {})
-  anchors[first].middle = extents[first].above
+  anchors[scope.top].middle = extents[scope.top].above
   for species in reverse 0..tree.size() {
     invariant every child, node in tree.nodes {
-      if node.parent is some(parent) and branches[parent] is some(before) and is_shown[child] {
-        before.right < anchors[child].left
+      if node.parent is some(parent)
+          and parent > species
+          and scope.shows(parent)
+          and scope.shows(child) {
+        boxes[parent].right < anchors[child].left
       }
     }
 
-    if not is_shown[species] { continue }
+    if not scope.shows(species) { continue }
     Anchor { left, middle, spare } = anchors[species]
     extent = extents[species]
     is_cut_short = extent.forks == 0 and not tree.is_tip(species)
     share = if is_cut_short { 0 } else { spare / (2 * extent.forks + 1) }
     right = left + shortest_length(tree, species, rooms[species]) + share
     top = middle - thickness(rooms[species]) / 2
-    branches[species] = Rect { left, right, top, bottom: top + thickness(rooms[species]) }
+    boxes[species] = Rect { left, right, top, bottom: top + thickness(rooms[species]) }
 
-    sides = shown_fork(tree, is_shown, species) else continue
+    sides = scope.shown_fork(tree, species) else continue
     start = right + extent.fork_length + share
     available = left + extent.length + spare - start
-    for (child, shift) in [(sides.upper, -extent.spread / 2), (sides.lower, extent.spread / 2)] {
-      anchors[child] = Anchor {
-        left: start,
-        middle: middle + shift,
-        spare: available - extents[child].length,
-      }
+    anchors[sides.upper] = Anchor {
+      left: start,
+      middle: middle - extent.spread / 2,
+      spare: available - extents[sides.upper].length,
+    }
+
+    anchors[sides.lower] = Anchor {
+      left: start,
+      middle: middle + extent.spread / 2,
+      spare: available - extents[sides.lower].length,
     }
   }
 
-  branches
+  boxes
 }
 
 fn place_event(kind: history.Kind, slot: Slot, room: Room, branch: Rect) -> Point {

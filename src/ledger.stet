@@ -71,11 +71,12 @@ pub fn accounts(history: History) -> List<Account> {
 
 // Returns the accounts as tab-separated text, with each ancestor after its descendants.
 pub fn as_table(history: History, scope: Scope) -> Text {
-  is_shown = scope.shown(history)
+  proved require scope.fits(history)
+
   branch_names = names.of_branches(history.family.species)
   var text = "branch\tentering\tduplications\tlosses\tleaving\n"
   for species, account in accounts(history) {
-    if not is_shown[species] { continue }
+    if not scope.shows(species) { continue }
     Account { entering, duplications, losses, leaving } = account
     name = branch_names[species]
     text.add("{name}\t{entering}\t{duplications}\t{losses}\t{leaving}\n")

@@ -105,7 +105,7 @@ fn write_output(options: Options, output: Str) {
 fn show(options: Options, take family: Family) -> Text {
   if options.as_tree { return newick.write(family) }
   inferred = history.infer(family)
-  scope: Scope = if options.trim { :trimmed } else { :whole }
+  scope = if options.trim { Scope.trimmed(inferred) } else { Scope.whole(inferred) }
   if options.as_table { ledger.as_table(inferred, scope) } else { picture.draw(inferred, scope) }
 }
 

@@ -18,12 +18,14 @@ import ./tree { Tree }
 const margin = 28
 const label_gap = 10
 
-pub fn draw(history: History, scope: Scope = :whole) -> Text {
+pub fn draw(history: History, scope: Scope) -> Text {
+  proved require scope.fits(history)
+
   placed = layout.arrange(history, scope)
   line_colors = colors.of_lines(history)
   genes = history.family.genes.nodes.filter(node => node.fork is none).map(node => node.name)
   species_left = placed.width + widest(genes, gene_size) + 3 * label_gap
-  species_names = living_species(history.family.species, placed)
+  species_names = living_species(history.family.species, scope)
   is_guess = guesses.of_events(history)
   key = legend.draw(history, is_guess, top: placed.height)
   width = max(species_left + widest(species_names, species_size), key.width) + 2 * margin
@@ -53,10 +55,10 @@ pub fn draw(history: History, scope: Scope = :whole) -> Text {
 }
 
 // The names of the tips that are shown.
-fn living_species(tree: Tree, placed: Layout) -> List<Text> {
+fn living_species(tree: Tree, scope: Scope) -> List<Text> {
   var living = List<Text>()
   for species, node in tree.nodes {
-    if tree.is_tip(species) and placed.branches[species] is not none { living.push(node.name) }
+    if tree.is_tip(species) and scope.shows(species) { living.push(node.name) }
   }
 
   living
@@ -79,7 +81,7 @@ fn draw_branches(history: History, placed: Layout) -> List<Html> {
   branch_names = names.of_branches(history.family.species)
   var empty = List<Html>(), occupied = List<Html>()
   for species, account in ledger.accounts(history) {
-    if placed.branches[species] is none { continue }
+    if not placed.scope.shows(species) { continue }
     outline = routes.outline(history, placed, species)
     color = if account.entering == 0 { "#eeece6" } else { "#e6e2d7" }
     shape: Html = """
@@ -156,9 +158,12 @@ fn draw_gene_names(history: History, placed: Layout, line_colors: [Text]) -> Lis
 
 // An ancestor's name goes above its branch. A living species' goes beyond its genes, after a bar.
 fn draw_species_names(history: History, placed: Layout, left: Int) -> List<Html> {
+  proved require is_layout_of(history, placed)
+
   var drawn = List<Html>()
-  for species, shown in placed.branches {
-    branch = shown else continue
+  for species in 0..history.family.species.size() {
+    if not placed.scope.shows(species) { continue }
+    branch = placed.branch(species)
     name = names.label(history.family.species, species) else continue
     if history.family.species.is_tip(species) {
       baseline = (branch.top + branch.bottom) / 2 + species_size / 3

@@ -2,20 +2,24 @@ import ./branches { Rules }
 import ./history { infer }
 import ./samples { Sample, family_from, family_of }
 
+fn draw_whole(history: History) -> Text { draw(history, Scope.whole(history)) }
+
+fn draw_trimmed(history: History) -> Text { draw(history, Scope.trimmed(history)) }
+
 test "each branch has its counts as a tooltip" {
-  svg = draw(infer(family_of("((A,B),C)Root;", "((a,c),b);")))
+  svg = draw_whole(infer(family_of("((A,B),C)Root;", "((a,c),b);")))
   expect svg.contains("<title>Root: 1 in + 1 duplication − 0 losses = 2 out</title>")
   expect svg.contains("<title>A: 2 in + 0 duplications − 1 loss = 1 out</title>")
 }
 
 test "a shared name is told apart in its tooltip, and drawn as it is" {
-  svg = draw(infer(family_of("((A,B)A,C)Root;", "(a,c);")))
+  svg = draw_whole(infer(family_of("((A,B)A,C)Root;", "(a,c);")))
   expect svg.contains("<title>A (ancestor of A and B): ") and svg.contains("<title>A: ")
   expect layer(svg, "species-names").count(">A<") == 2
 }
 
 test "a name can't add markup" {
-  svg = draw(infer(family_from("'<b>&';", "'</svg>';", "</svg> <b>&")))
+  svg = draw_whole(infer(family_from("'<b>&';", "'</svg>';", "</svg> <b>&")))
   expect svg.contains(">&lt;b&gt;&amp;</text>") and svg.contains(">&lt;/svg&gt;</text>")
   expect svg.count("</svg>") == 1 and not svg.contains("<b>")
 }
@@ -28,7 +32,7 @@ fn layer(svg: Str, id: Str) -> Str {
 
 test "every event has one line and one mark, and every gene its name" (sample: Sample) {
   history = infer(sample.family())
-  svg = draw(history)
+  svg = draw_whole(history)
   expect layer(svg, "lines").count("<path") == history.events.size
   events = layer(svg, "events")
   expect events.count(`class="origin"`) == 1
@@ -42,7 +46,7 @@ test "every event has one line and one mark, and every gene its name" (sample: S
 }
 
 test "the legend counts each kind of event" {
-  svg = draw(infer(family_of("((A,B),C);", "((a,c),b);")))
+  svg = draw_whole(infer(family_of("((A,B),C);", "((a,c),b);")))
   for caption in ["1 duplication", "3 losses", "4 speciations", "3 sampled genes"] {
     expect layer(svg, "legend").contains(">{caption}<")
   }
@@ -50,24 +54,25 @@ test "the legend counts each kind of event" {
 
 test "guessed ancestors are marked, and the legend counts them if there are any" {
   species = "((A,B),C);"
-  svg = draw(infer(family_of(species, "(a1,a2,b,c);")))
+  svg = draw_whole(infer(family_of(species, "(a1,a2,b,c);")))
   expect layer(svg, "events").count(`height="11"`) == 1
     and layer(svg, "events").count(`r="5.5"`) == 1
   expect layer(svg, "legend").contains(">2 guessed ancestors (1 duplication, 1 speciation): not in")
 
-  plain = draw(infer(family_of(species, "((a,b),c);")))
+  plain = draw_whole(infer(family_of(species, "((a,b),c);")))
   expect not plain.contains("guessed")
-  expect draw(infer(family_of(species, "((a,b),c);", Rules { ignores_root: true }))) == plain
+  expect draw_whole(infer(family_of(species, "((a,b),c);", Rules { ignores_root: true }))) == plain
 }
 
 test "a trimmed picture is that of a tree that's cut down by hand" {
   species = "(((Long_name_that_is_left_out,(A,(B,C)Y)X)W,D)V,(E,F))Root;"
   (genes, by_hand) = each(("((a,c),b);", "(A,(B,C)Y)X;"), ("(c,b);", "(B,C)Y;"), ("(d1,d2);", "D;"))
-  expect draw(infer(family_of(species, genes)), :trimmed) == draw(infer(family_of(by_hand, genes)))
+  expect draw_trimmed(infer(family_of(species, genes)))
+    == draw_whole(infer(family_of(by_hand, genes)))
 }
 
 test "a trimmed picture marks a loss in its own branch, which keeps its name" {
-  svg = draw(infer(family_of("((A,(B,C)X)Y,D)Root;", "(a,d);")), :trimmed)
+  svg = draw_trimmed(infer(family_of("((A,(B,C)X)Y,D)Root;", "(a,d);")))
   expect svg.contains("<title>X: 1 in + 0 duplications − 1 loss = 0 out</title>")
   expect layer(svg, "events").count(`class="loss"`) == 1
   expect layer(svg, "species-names").contains(">X<")

@@ -108,19 +108,20 @@ fn curve(start: Point, end: Point) -> Curve {
 }
 
 pub fn outline(history: History, placed: Layout, species: Size) -> Outline {
-  proved require is_layout_of(history, placed) and species < placed.branches.size
-  proved require placed.branches[species] is not none
-  claim result.box == placed.branches[species]
+  proved require is_layout_of(history, placed) and species < history.family.species.size()
+  proved require placed.scope.shows(species)
+  claim result.box == placed.branch(species)
   claim if history.family.species.nodes[species].parent is some(parent)
-      and placed.branches[parent] is some(before) {
-    result.arm is some(arm) and arm.joins(before, result.box)
+      and placed.scope.shows(parent) {
+    result.arm is some(arm) and arm.joins(placed.branch(parent), result.box)
   } else {
     result.arm is none
   }
 
   box = placed.branch(species)
   parent = history.family.species.nodes[species].parent else return Outline { box, arm: none }
-  from = placed.branches[parent] else return Outline { box, arm: none }
+  if not placed.scope.shows(parent) { return Outline { box, arm: none } }
+  from = placed.branch(parent)
   upper_edge = curve(Point { x: from.right, y: from.top }, Point { x: box.left, y: box.top })
   lower_edge = curve(Point { x: from.right, y: from.bottom }, Point { x: box.left, y: box.bottom })
   Outline { box, arm: Arm { upper_edge, lower_edge } }

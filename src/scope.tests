@@ -4,7 +4,7 @@ import ./samples { Sample, family_of }
 fn kept(genes: Str) -> Text {
   history = infer(family_of("((((A,B)AB,(C,D)CD)ABCD,E)ABCDE,(F,G)FG)Root;", genes))
   var names = List<Text>()
-  for species, is_shown in Scope.trimmed.shown(history) {
+  for species, is_shown in Scope.trimmed(history).is_shown {
     if is_shown { names.push(history.family.species.nodes[species].name) }
   }
 
@@ -27,10 +27,10 @@ test "a branch stays if it's in the family and has a gene below it or a loss" (s
   history = infer(sample.family())
   tree = history.family.species
   homes = history.family.homes.filter_map(home => home)
-  top = Scope.trimmed.top(history)
+  top = Scope.trimmed(history).top
   covers_family = List.filled_by(tree.size(), at => homes.all(home => tree.covers(at, home)))
   expect covers_family.find(true) == top
-  for species, is_shown in Scope.trimmed.shown(history) {
+  for species, is_shown in Scope.trimmed(history).is_shown {
     has_gene = homes.any(home => tree.covers(species, home))
     has_loss = history.events.any(event => event.species == species and event.kind is :loss)
     expect is_shown == ((has_gene and tree.covers(top, species)) or has_loss)
