@@ -1,11 +1,11 @@
 #!/usr/bin/env python3
-"""Checks the gene tree that $PROGRAM chooses for random files, against the model in choosing.py."""
-import os
+"""Checks the gene tree that $PROGRAM chooses for random files, against choice_model.py."""
 import random
-import subprocess
 
-from choosing import Model, all_trees, file_text, random_file, read_pairs
-from drawing import newick, random_tree
+from choice_model import Model, all_trees
+from families import random_file, random_tree
+from program import Inputs, map_text
+from trees import file_text, newick, read_pairs
 
 
 def random_case(gene_count, fork_chance):
@@ -14,15 +14,10 @@ def random_case(gene_count, fork_chance):
     homes = {"g%d" % number: random.choice(species) for number in range(gene_count)}
     species_tree, file = random_tree(species), random_file(list(homes), fork_chance)
     unrooted, min_support = random.random() < 0.5, random.choice([0, 20, 35, 50, 100])
-    gene_map = "".join("%s %s\n" % pair for pair in homes.items())
-    for name, text in [("species", newick(species_tree)), ("genes", file_text(file)), ("map", gene_map)]:
-        with open(name, "w") as out:
-            out.write(text)
-
     options = ["--unrooted"] * unrooted + ["--min-support", str(min_support)]
-    print(newick(species_tree), file_text(file), homes, options)
-    command = [os.environ["PROGRAM"], "species", "genes", "map", "--tree", *options]
-    written = subprocess.check_output(command, text=True)
+    inputs = Inputs(newick(species_tree), file_text(file), map_text(homes, " "))
+    print(inputs, options)
+    written = inputs.output("--tree", *options)
 
     model, chosen = Model(species_tree, file, homes, unrooted, min_support), read_pairs(written)
     assert model.is_allowed(chosen) and written.count("g") == gene_count, "the tree isn't allowed"

@@ -4,7 +4,10 @@ import itertools
 import random
 import re
 
-from drawing import Branch, draw, last_rows, layers_of, newick, random_tree
+from families import random_tree
+from program import Inputs, map_text
+from svg import Branch, layers_of
+from trees import newick, tips
 
 NUMBER = r"([0-9]+\.?[0-9]*|\.[0-9]+)([eE][+-]?[0-9]+)?%?"
 SUPPORT = re.compile(r"[0-9./]*|%s(/%s)*" % (NUMBER, NUMBER))
@@ -18,20 +21,16 @@ def drawn_names(svg):
 labels = ["".join(letters) for size in range(6)
           for letters in itertools.product("1./eE+-%", repeat=size)]
 ladder = "(" * len(labels) + "T" + "".join(",T%d)%s" % pair for pair in enumerate(labels))
-svg = draw(ladder, "g", {"g": "T"})
+inputs = Inputs(ladder, "g", map_text({"g": "T"}))
 names = [label for label in labels if not SUPPORT.fullmatch(label)]
-assert [name for name in drawn_names(svg) if not name.startswith("T")] == names
-assert [name for name, _ in last_rows() if not name.startswith(("T", "ancestor of"))] == names
+assert [name for name in drawn_names(inputs.picture()) if not name.startswith("T")] == names
+assert [name for name, _ in inputs.table() if not name.startswith(("T", "ancestor of"))] == names
 
 LABELS = ["", "", "", "95", "1e-3/80%", "_", "7_", "Aves", "Old_world", "'Old world'", "S_0", "'S 1'"]
 
 
 def as_shown(label):
     return label.strip("'").replace("_", " ").strip()
-
-
-def first_tip(tree):
-    return as_shown(tree) if isinstance(tree, str) else first_tip(tree[0])
 
 
 def decorate(tree):
@@ -43,7 +42,7 @@ def decorate(tree):
         (upper, upper_nodes), (lower, lower_nodes) = map(decorate, tree)
         own = random.choice(LABELS)
         name = next((name for name in map(as_shown, [own, *around]) if not SUPPORT.fullmatch(name)), "")
-        descent = "ancestor of %s and %s" % tuple(map(first_tip, tree))
+        descent = "ancestor of %s and %s" % tuple(as_shown(tips(side)[0]) for side in tree)
         text, nodes = "(%s,%s)%s" % (upper, lower, own), upper_nodes + lower_nodes + [(name, descent)]
     return "(" * len(around) + text + "".join(")" + label for label in around), nodes
 
@@ -59,12 +58,13 @@ for seed in range(300):
     species = ["S_%d" % number for number in range(random.randint(1, 8))]
     homes = {"g%d" % number: random.choice(species) for number in range(random.randint(1, 10))}
     species_tree, gene_tree = random_tree(species), random_tree(list(homes))
-    draw(newick(species_tree), newick(gene_tree), homes)
-    plain_counts = [counts for _, counts in last_rows()]
+    plain = Inputs(newick(species_tree), newick(gene_tree), map_text(homes))
+    plain.picture()
+    plain_counts = [counts for _, counts in plain.table()]
 
     text, nodes = decorate(species_tree)
-    svg = draw(text, decorate(gene_tree)[0], homes)
-    rows = last_rows()
+    decorated = plain._replace(species=text, genes=decorate(gene_tree)[0])
+    svg, rows = decorated.picture(), decorated.table()
     assert [counts for _, counts in rows] == plain_counts, "a label or an only child changed a count"
     assert [name for name, _ in rows] == [in_table(*node, nodes) for node in nodes]
     assert len(dict(rows)) == len(rows), "two branches have one name"

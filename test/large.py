@@ -1,10 +1,10 @@
 #!/usr/bin/env python3
 """Runs $PROGRAM on trees that are huge, deep or full of losses, whose answers are known."""
-import os
 import random
-import subprocess
 
-from drawing import newick, random_tree, run_on
+from families import random_tree
+from program import Inputs, map_text
+from trees import newick
 
 
 def ladder(tips):
@@ -16,26 +16,19 @@ def balanced(tips):
     return "(%s,%s)" % (balanced(tips[:half]), balanced(tips[half:])) if half else tips[0]
 
 
-def run(*options, seconds=60):
-    command = [os.environ["PROGRAM"], "species", "genes", "map", *options]
-    return subprocess.run(command, check=True, stdout=subprocess.PIPE, timeout=seconds).stdout
-
-
 def check(species_tree, gene_tree, homes, duplications, losses, options=(), seconds=60):
-    gene_map = "".join("%s %s\n" % pair for pair in homes)
-    for name, text in [("species", species_tree), ("genes", gene_tree), ("map", gene_map)]:
-        with open(name, "w") as file:
-            file.write(text)
+    """Returns the inputs, for any further checks."""
+    inputs = Inputs(species_tree, gene_tree, map_text(dict(homes), " "))
+    rows = inputs.table(*options, seconds=seconds)
+    assert sum(counts[1] for _, counts in rows) == duplications
+    assert sum(counts[2] for _, counts in rows) == losses
 
-    rows = [line.split(b"\t") for line in run("--table", *options, seconds=seconds).splitlines()[1:]]
-    assert sum(int(row[2]) for row in rows) == duplications
-    assert sum(int(row[3]) for row in rows) == losses
-
-    svg = run(*options, seconds=seconds)
-    assert svg.endswith(b"</svg>\n")
-    in_legend = 2 if b"guessed" in svg else 1
-    assert svg.count(b'class="duplication"') == duplications + in_legend
-    assert svg.count(b'class="loss"') == losses + 1
+    svg = inputs.output(*options, seconds=seconds)
+    assert svg.endswith("</svg>\n")
+    in_legend = 2 if "guessed" in svg else 1
+    assert svg.count('class="duplication"') == duplications + in_legend
+    assert svg.count('class="loss"') == losses + 1
+    return inputs
 
 
 names = ["n%d" % number for number in range(100_000)]
@@ -47,8 +40,8 @@ check(ladder(names), ladder(names), same_names, duplications=0, losses=0)
 # The same trees, with every ancestor named X by a parent that holds it alone. In the table, each
 # then has to be told apart from all the others.
 only_children = "((" * (len(names) - 1) + names[0] + "".join(",%s)95%%)X" % tip for tip in names[1:])
-check(only_children, ladder(names), same_names, duplications=0, losses=0)
-ancestors = [row.split("\t")[0] for row in run("--table").decode().splitlines()[3::2]]
+inputs = check(only_children, ladder(names), same_names, duplications=0, losses=0)
+ancestors = [name for name, _ in inputs.table(seconds=60)[2::2]]
 assert ancestors == ["X (ancestor of n0 and %s)" % tip for tip in names[1:]]
 
 # Two copies of a whole balanced tree.
@@ -70,24 +63,25 @@ check(ladder(names[:count]), ladder(names[:count][::-1]), same_names[:count],
 # Trimming a huge tree leaves a pair at its far end, or the path between two species that are far
 # apart. On that path each fork but the top one has a loss.
 for other, losses in [(names[1], 0), (names[-1], len(names) - 2)]:
-    check(ladder(names), "(a,b)", [("a", names[0]), ("b", other)], duplications=0, losses=losses,
-          options=["--trim"])
-    assert run("--trim").count(b"<title>") == run("--trim", "--table").count(b"\n") - 1 == 3 + 2 * losses
+    inputs = check(ladder(names), "(a,b)", [("a", names[0]), ("b", other)], duplications=0,
+                   losses=losses, options=["--trim"])
+    drawn = inputs.output("--trim", seconds=60).count("<title>")
+    assert drawn == inputs.output("--trim", "--table", seconds=60).count("\n") - 1 == 3 + 2 * losses
 
 # A huge tree that's rooted at the wrong end, and one that's a single fork.
 check(ladder(names), ladder(names[::-1]), same_names, duplications=0, losses=0, options=["--unrooted"])
-check(ladder(names), "(%s)" % ",".join(names[::-1]), same_names, duplications=0, losses=0)
-assert run("--tree").count(b"?") == len(names) - 2
+inputs = check(ladder(names), "(%s)" % ",".join(names[::-1]), same_names, duplications=0, losses=0)
+assert inputs.output("--tree", seconds=60).count("?") == len(names) - 2
 
 # A huge tree that has lost a comma at every fork, with a map that's lined up with tabs. It gets each
 # warning once. One more column, on the map's last line, then has it refused.
 no_commas = "(" * len(half) + "root" + "".join(",%s)%s" % pair for pair in zip(half, copies))
 lined_up = "".join("%s\t\tOnly\n" % gene for gene in ["root", *half, *copies[::-1]])
-warned = run_on("Only", "[&U]" + no_commas, lined_up, ["--min-support", "70", "--table"])
+warned = Inputs("Only", "[&U]" + no_commas, lined_up).run("--min-support", "70", "--table")
 assert warned.exit_code == 0 and warned.stdout.endswith("Only\t1\t50000\t0\t50001\n")
 [about_supports, about_comma] = warned.stderr.splitlines()
 assert "no branch has a support" in about_supports and "'copyn0' is a gene" in about_comma
-refused = run_on("Only", no_commas, lined_up + "other\tOnly\t9606\n", ["--table"])
+refused = Inputs("Only", no_commas, lined_up + "other\tOnly\t9606\n").run("--table")
 assert refused == (1, "", "genetrees: map: line 1: 'root' has no species in the column after it\n")
 
 

@@ -5,8 +5,9 @@ import random
 
 import arial
 import fallback
-from drawing import (Branch, bounds, draw, last_rows, layers_of, numbers, overlap, points_along,
-                     random_tree)
+from families import random_tree
+from program import Inputs, map_text
+from svg import Branch, bounds, layers_of, numbers, overlap, points_along
 
 REGULAR = {**arial.REGULAR, **fallback.REGULAR}
 BOLD_ITALIC = {**arial.BOLD_ITALIC, **fallback.BOLD_ITALIC}
@@ -91,10 +92,10 @@ def try_family(species_tree, gene_tree, homes, name_ancestor, trim=False):
     def gene_newick(tree):
         return quoted(tree) if isinstance(tree, str) else "(%s,%s)" % tuple(map(gene_newick, tree))
 
-    inputs = species_newick(species_tree), gene_newick(gene_tree), homes
-    check(draw(*inputs), homes, species)
+    inputs = Inputs(species_newick(species_tree), gene_newick(gene_tree), map_text(homes))
+    check(inputs.picture(), homes, species)
     if trim:
-        check(draw(*inputs, ["--trim"]), homes, [name for name, _ in last_rows(["--trim"])])
+        check(inputs.picture("--trim"), homes, [name for name, _ in inputs.table("--trim")])
 
 
 # A long run of one letter uses up the margins, if that letter's width is guessed too low.
@@ -121,5 +122,5 @@ for seed in range(60):
 
 # The legend's row for guesses is wider than a small tree.
 print("guesses")
-check(draw("(A,B)R", "(a1,a2,b1,b2)", {"a1": "A", "a2": "A", "b1": "B", "b2": "B"}),
-      ["a1", "a2", "b1", "b2"], ["A", "B", "R"])
+homes = {"a1": "A", "a2": "A", "b1": "B", "b2": "B"}
+check(Inputs("(A,B)R", "(a1,a2,b1,b2)", map_text(homes)).picture(), homes, ["A", "B", "R"])

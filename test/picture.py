@@ -4,9 +4,11 @@ import itertools
 import random
 from collections import Counter
 
-from choosing import Model, file_text, genes_in, random_file, read_pairs, subtrees
-from drawing import (Branch, bounds, draw, last_rows, layers_of, newick, numbers, overlap,
-                     points_along, random_tree, run_again)
+from choice_model import Model, genes_in
+from families import random_file, random_tree
+from program import Inputs, map_text
+from svg import Branch, bounds, layers_of, numbers, overlap, points_along
+from trees import file_text, newick, read_pairs, subtrees, tips
 
 LOOKS = {"origin": "triangle", "duplication": "square", "speciation": "ring", "gene": "dot",
          "loss": "cross"}
@@ -139,12 +141,8 @@ def check_looks(layers):
     assert all(lightness(path.get("stroke")) < 128 for path in layers["lines"])
 
 
-def tips(tree):
-    return [tree] if isinstance(tree, str) else [tip for child in tree for tip in tips(child)]
-
-
-def check(svg, gene_tree, homes, options=(), guessed=()):
-    layers = layers_of(svg)
+def check(inputs, gene_tree, homes, options=(), guessed=()):
+    layers = layers_of(inputs.picture(*options))
     branches = [Branch(path) for path in layers["branches"]]
     marks = {tuple(numbers(mark.get("transform"))): mark.get("class") for mark in layers["events"]}
     assert len(marks) == len(layers["events"]), "two marks are in one place"
@@ -175,7 +173,7 @@ def check(svg, gene_tree, homes, options=(), guessed=()):
         leaving = tally["speciation"] + tally["gene"]
         assert leaving == tally["entering"] + tally["duplication"] - tally["loss"]
         assert branch.counts == [tally["entering"], tally["duplication"], tally["loss"], leaving]
-    assert dict(last_rows(options)) == {branch.name: branch.counts for branch in branches}
+    assert dict(inputs.table(*options)) == {branch.name: branch.counts for branch in branches}
 
     # A branch that no line enters is paler than any that one does.
     for empty, entered in itertools.product(branches, branches):
@@ -223,7 +221,7 @@ for seed in range(155):
     gene_count = random.randint(1, 25) if seed < 150 else 70
     homes = {"g%d" % number: random.choice(species) for number in range(gene_count)}
     gene_tree = random_tree(list(homes))
-    check(draw(newick(random_tree(species)), newick(gene_tree), homes), gene_tree, homes)
+    check(Inputs(newick(random_tree(species)), newick(gene_tree), map_text(homes)), gene_tree, homes)
 
 # Where the tree has to be chosen, the picture and the table show the one that --tree writes.
 for seed in range(100):
@@ -234,11 +232,11 @@ for seed in range(100):
     species_tree, file = random_tree(species), random_file(list(homes), fork_chance=0.3)
     unrooted, min_support = random.random() < 0.5, random.choice([0, 35])
     options = ["--unrooted"] * unrooted + ["--min-support", str(min_support)]
-    svg = draw(newick(species_tree), file_text(file), homes, options)
-    chosen = read_pairs(run_again(["--tree", *options]))
+    inputs = Inputs(newick(species_tree), file_text(file), map_text(homes))
+    chosen = read_pairs(inputs.output("--tree", *options))
     model = Model(species_tree, file, homes, unrooted, min_support)
     guessed = [tree for tree in subtrees(chosen) if not isinstance(tree, str) and model.is_guessed(tree)]
-    check(svg, chosen, homes, options, guessed)
+    check(inputs, chosen, homes, options, guessed)
 
 # Every rule holds in a trimmed picture too. These families have few genes for their species trees.
 for seed in range(100):
@@ -248,5 +246,5 @@ for seed in range(100):
     nearby = species[random.randrange(len(species)):]
     homes = {"g%d" % number: random.choice(nearby) for number in range(random.randint(1, 8))}
     gene_tree = random_tree(list(homes))
-    svg = draw(newick(random_tree(species)), newick(gene_tree), homes, ["--trim"])
-    check(svg, gene_tree, homes, ["--trim"])
+    inputs = Inputs(newick(random_tree(species)), newick(gene_tree), map_text(homes))
+    check(inputs, gene_tree, homes, ["--trim"])

@@ -2,16 +2,10 @@
 """Compares what $PROGRAM shows with --trim and without it, by a plain model of what's left out."""
 import random
 
-from choosing import file_text, random_file
-from drawing import Branch, draw, last_rows, layers_of, random_tree, run_again
-
-
-def tips(tree):
-    return {tree} if isinstance(tree, str) else tips(tree[0]) | tips(tree[1])
-
-
-def in_table_order(tree):
-    return [tree] if isinstance(tree, str) else [*in_table_order(tree[0]), *in_table_order(tree[1]), tree]
+from families import random_file, random_tree
+from program import Inputs, map_text
+from svg import Branch, layers_of
+from trees import file_text, subtrees, tips
 
 
 def labeled(tree):
@@ -45,22 +39,22 @@ for seed in range(300):
     homes = {"g%d" % number: random.choice(nearby) for number in range(random.randint(1, 12))}
     sampled = set(homes.values())
     species_tree = random_tree(species)
-    inputs = labeled(species_tree), file_text(random_file(list(homes), fork_chance=0.2))
-    gene_map = {**homes, "only_in_the_map": random.choice(species)}
+    trees = labeled(species_tree), file_text(random_file(list(homes), fork_chance=0.2))
+    inputs = Inputs(*trees, map_text({**homes, "only_in_the_map": random.choice(species)}))
     options = ["--unrooted"] * (seed % 2) + ["--min-support", random.choice(["0", "35"])]
-    whole, trimmed = draw(*inputs, gene_map, options), draw(*inputs, gene_map, options + ["--trim"])
+    whole, trimmed = inputs.picture(*options), inputs.picture(*options, "--trim")
 
-    # The ticket's branches stay, and so do those with a loss.
-    branches = in_table_order(species_tree)
-    family = next(tips(branch) for branch in branches if sampled <= tips(branch))
-    kept = [(branch, (name, counts)) for branch, (name, counts) in zip(branches, last_rows(options))
-            if (tips(branch) & sampled and tips(branch) <= family) or counts[2] > 0]
-    assert last_rows(options + ["--trim"]) == [row for _, row in kept]
+    # A branch stays if it's in the family and has a gene below it, or if it has a loss.
+    branches = [set(tips(branch)) for branch in subtrees(species_tree)]
+    origin = next(branch for branch in branches if sampled <= branch)
+    kept = [(branch, (name, counts)) for branch, (name, counts) in zip(branches, inputs.table(*options))
+            if (branch & sampled and branch <= origin) or counts[2] > 0]
+    assert inputs.table(*options, "--trim") == [row for _, row in kept]
 
     # The picture has the table's branches, with the hover text and the order that they had.
     names = {name for _, (name, _) in kept}
     assert titles(trimmed) == [title for title in titles(whole) if title.split(": ")[0] in names]
-    ends = {name for branch, (name, counts) in kept if isinstance(branch, str) or counts[3] == 0}
+    ends = {name for branch, (name, counts) in kept if len(branch) == 1 or counts[3] == 0}
     assert top_to_bottom(trimmed, ends) == top_to_bottom(whole, ends)
 
     # No gene or event is lost, and no species that has a gene.
@@ -69,6 +63,6 @@ for seed in range(300):
     assert texts(trimmed, "legend") == texts(whole, "legend")
     assert len(layers_of(trimmed)["events"]) == len(layers_of(whole)["events"])
 
-    assert run_again(options + ["--tree", "--trim"]) == run_again(options + ["--tree"])
+    assert inputs.output(*options, "--tree", "--trim") == inputs.output(*options, "--tree")
     if sampled == set(species):
-        assert run_again(options + ["--trim"]) == run_again(options)
+        assert inputs.output(*options, "--trim") == inputs.output(*options)

@@ -3,8 +3,9 @@
 import random
 import re
 
-from choosing import file_text, random_file
-from drawing import newick, random_tree, run_on
+from families import random_file, random_tree
+from program import Inputs, map_text
+from trees import file_text, newick
 
 MARKS = ["[&U]", "[&u]"]
 OTHERS = [" ", "\t", "\n", "\r\n", "[]", "[&R]", "[&r]", "[&W 1]", "[U]", "[ &U]", "[&U ]", "[&UU]",
@@ -25,17 +26,16 @@ for seed in range(500):
     random.seed(seed)
     names = ["S%d" % number for number in range(random.randint(1, 6))]
     homes = {"g%d" % number: random.choice(names) for number in range(random.randint(1, 8))}
-    species, genes = newick(random_tree(names)), file_text(random_file(list(homes), fork_chance=0.1))
-    gene_map = "".join("%s\t%s\n" % pair for pair in homes.items())
+    plain = Inputs(newick(random_tree(names)), file_text(random_file(list(homes), fork_chance=0.1)), map_text(homes))
     options = random.choice([[], ["--table"], ["--tree"]]) + random.choice([[], ["--min-support", "35"]])
     is_marked, has_option = random.random() < 0.5, random.random() < 0.2
-    files = commented(species, False), commented(genes, is_marked), gene_map
-    print(seed, files, options)
+    inputs = plain._replace(species=commented(plain.species, False), genes=commented(plain.genes, is_marked))
+    print(seed, inputs, options)
 
-    plain = run_on(species, genes, gene_map, options + ["--unrooted"] * (is_marked or has_option))
-    assert plain.exit_code == 0
-    assert run_on(*files, options + ["--unrooted"] * has_option) == plain, "the comments were misread"
+    expected = plain.run(*options, *["--unrooted"] * (is_marked or has_option))
+    assert expected.exit_code == 0
+    assert inputs.run(*options, *["--unrooted"] * has_option) == expected, "the comments were misread"
 
-    refused = run_on(commented(species, True), genes, gene_map, options)
+    refused = plain._replace(species=commented(plain.species, True)).run(*options)
     assert (refused.exit_code, refused.stdout) == (1, ""), "an unrooted species tree was accepted"
     assert re.fullmatch("genetrees: species: .* must be rooted\n", refused.stderr)

@@ -4,8 +4,10 @@ import collections
 import os
 import random
 
-from choosing import Model, file_text, random_file, read_pairs, support
-from drawing import newick, random_tree, run_on
+from choice_model import Model, support
+from families import random_file, random_tree
+from program import Inputs, map_text
+from trees import file_text, newick, read_pairs
 
 # What each kind of warning has to say, in the order in which they come.
 SAYS = {"wrong scale": "seem to run from 0 to 1", "no supports": "(a,b)95",
@@ -65,23 +67,23 @@ for seed in range(1500):
     min_support = random.choice([None, 0, 0.7, 1, 1.0001, 70, 70])
     others = [name_in(label) for label in labels + random.sample(NAMES, 2) if random.random() < 0.5]
     listed = {**{gene: random.choice(names) for gene in others if gene}, **homes}
-    gene_map = "".join("%s\t%s\n" % pair for pair in random.sample(list(listed.items()), len(listed)))
-    files = newick(species), mark + file_text(file), gene_map
+    gene_map = map_text(dict(random.sample(list(listed.items()), len(listed))))
+    inputs = Inputs(newick(species), mark + file_text(file), gene_map)
     options = unrooted + ([] if min_support is None else ["--min-support", str(min_support)])
-    print(seed, files, options)
+    print(seed, inputs, options)
 
     model = Model(species, file, homes, bool(mark or unrooted), min_support or 0)
     kinds = expected_warnings(model, min_support, file, listed)
     seen.update(list(kinds) or ["none"])
 
     # A warning is no part of the output, and the tree is still labeled as the model says.
-    printed = run_on(*files, options + ["--tree"])
+    printed = inputs.run(*options, "--tree")
     assert_warns(printed, kinds)
     assert printed.stdout == model.text(read_pairs(printed.stdout)) + ";\n"
 
     # The table and the picture get the same warnings, whether they're printed or saved.
     options += random.choice([[], ["--table"], ["--trim"]])
-    printed, saved = run_on(*files, options), run_on(*files, options + ["-o", "saved"])
+    printed, saved = inputs.run(*options), inputs.run(*options, "-o", "saved")
     assert_warns(printed, kinds)
     assert saved == printed._replace(stdout="") and "warning" not in printed.stdout
     with open("saved", encoding="utf-8") as output:
@@ -90,9 +92,9 @@ for seed in range(1500):
 
     # A run that's refused gives only its reason, however late that's found.
     if kinds:
-        for exit_code, refused in [(1, run_on(*files[:2], gene_map + "no_species\n", options)),
-                                   (2, run_on(*files, options + ["-o", "genes"])),
-                                   (3, run_on(*files, options + ["-o", "gone/saved"]))]:
+        for exit_code, refused in [(1, inputs._replace(map=gene_map + "no_species\n").run(*options)),
+                                   (2, inputs.run(*options, "-o", "genes")),
+                                   (3, inputs.run(*options, "-o", "gone/saved"))]:
             assert (refused.exit_code, refused.stdout) == (exit_code, ""), refused
             assert refused.stderr.count("\n") == 1 and "warning" not in refused.stderr, refused
 

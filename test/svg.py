@@ -1,57 +1,5 @@
-"""Helpers for the scripts that draw random families with $PROGRAM, and read the SVG back."""
-import collections
-import os
-import random
+"""Reads the geometry of a picture back from its SVG."""
 import re
-import subprocess
-from xml.etree import ElementTree
-
-
-def random_tree(tips):
-    if len(tips) == 1:
-        return tips[0]
-    split = random.randrange(1, len(tips))
-    return (random_tree(tips[:split]), random_tree(tips[split:]))
-
-
-def newick(tree):
-    return tree if isinstance(tree, str) else "(%s,%s)" % tuple(map(newick, tree))
-
-
-def draw(species, genes, homes, options=()):
-    """Takes two trees in Newick format and each gene's species, and returns the SVG's root."""
-    gene_map = "".join("%s\t%s\n" % pair for pair in homes.items())
-    write_inputs(species, genes, gene_map)
-    return ElementTree.fromstring(run_again(options))
-
-
-def write_inputs(species, genes, gene_map):
-    for name, text in {"species": species, "genes": genes, "map": gene_map}.items():
-        with open(name, "w", encoding="utf-8") as file:
-            file.write(text)
-
-
-Run = collections.namedtuple("Run", "exit_code stdout stderr")
-
-
-def run_on(species, genes, gene_map, options):
-    """Takes the text of the three files, and returns all that a run says, even if it's refused."""
-    write_inputs(species, genes, gene_map)
-    command = [os.environ["PROGRAM"], "species", "genes", "map", *options]
-    done = subprocess.run(command, capture_output=True, encoding="utf-8")
-    return Run(done.returncode, done.stdout, done.stderr)
-
-
-def run_again(options):
-    """Returns what the program prints for the family that was drawn last."""
-    command = [os.environ["PROGRAM"], "species", "genes", "map", *options]
-    return subprocess.check_output(command, encoding="utf-8")
-
-
-def last_rows(options=()):
-    """Returns what --table says of the family that was drawn last, as each branch's name and counts."""
-    rows = [line.split("\t") for line in run_again(["--table", *options]).splitlines()]
-    return [(name, list(map(int, counts))) for name, *counts in rows[1:]]
 
 
 def layers_of(svg):

@@ -1,14 +1,13 @@
-"""A slow model of which gene tree is chosen, from the ticket's words, and random files to try it on.
+"""A slow model of which gene tree is chosen, from README.md's words.
 
-A gene is its name. In a file an ancestor is a list of its children and then its label, and in a tree
-of pairs it's a tuple. A branch is the set of genes below it, or with no root the set of both sides.
+A branch is the set of genes below it, or with no root the set of both sides.
 """
 import functools
-import random
 import re
 
+from trees import subtrees
+
 NUMBER = r"([0-9]+\.?[0-9]*|\.[0-9]+)([eE][+-]?[0-9]+)?%?"
-LABELS = ["", "x", "5/", "0", "10", "10.0", "20", "99/20%", "3e1", "30", "40", "1/50", "50", "90"]
 
 
 def support(label):
@@ -16,30 +15,9 @@ def support(label):
         return float(label.split("/")[-1].rstrip("%"))
 
 
-def random_file(genes, fork_chance, labels=LABELS):
-    if len(genes) == 1:
-        node = genes[0]
-    else:
-        count = random.randint(2, len(genes)) if random.random() < fork_chance else 2
-        cuts = [0, *sorted(random.sample(range(1, len(genes)), count - 1)), len(genes)]
-        node = [random_file(genes[a:b], fork_chance, labels) for a, b in zip(cuts, cuts[1:])]
-        node.append(random.choice(labels))
-    while random.random() < 0.1:
-        node = [node, random.choice(labels)]
-    return node
-
-
-def file_text(node):
-    return node if isinstance(node, str) else "(%s)%s" % (",".join(map(file_text, node[:-1])), node[-1])
-
-
 @functools.cache
 def genes_in(tree):
     return frozenset([tree]) if isinstance(tree, str) else genes_in(tree[0]) | genes_in(tree[1])
-
-
-def subtrees(tree):
-    return [tree] if isinstance(tree, str) else subtrees(tree[0]) + subtrees(tree[1]) + [tree]
 
 
 def all_trees(genes):
@@ -136,15 +114,3 @@ class Model:
             return tree
         label = "?" if self.is_guessed(tree) else self.labels.get(self.branch(genes_in(tree)), "")
         return "(%s,%s)%s" % (*map(self.text, tree), label)
-
-
-def read_pairs(text):
-    """Reads what --tree wrote, without its labels."""
-    stack = []
-    for token in re.findall(r"\)[^,);]*|[^(),;\n]+", text):
-        if token.startswith(")"):
-            stack[-2:] = [tuple(stack[-2:])]
-        else:
-            stack.append(token)
-    [tree] = stack
-    return tree
