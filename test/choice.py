@@ -3,26 +3,24 @@
 import random
 
 from choice_model import Model, all_trees
-from families import random_file, random_tree
-from program import Inputs, map_text
-from trees import file_text, newick, read_pairs
+from families import RandomFamily, random_file
+from trees import file_text, read_pairs
 
 
 def random_case(gene_count, fork_chance):
     """Returns the model of a random family, its genes, and the tree that the program chose."""
-    species = ["S%d" % number for number in range(random.choice([1, 2, 3, 3, 4, 5, 9]))]
-    homes = {"g%d" % number: random.choice(species) for number in range(gene_count)}
-    species_tree, file = random_tree(species), random_file(list(homes), fork_chance)
+    family = RandomFamily(random.choice([1, 2, 3, 3, 4, 5, 9]), gene_count)
+    file = random_file(family.genes, fork_chance)
     unrooted, min_support = random.random() < 0.5, random.choice([0, 20, 35, 50, 100])
     options = ["--unrooted"] * unrooted + ["--min-support", str(min_support)]
-    inputs = Inputs(newick(species_tree), file_text(file), map_text(homes, " "))
+    inputs = family.inputs(file_text(file), separator=" ")
     print(inputs, options)
     written = inputs.output("--tree", *options)
 
-    model, chosen = Model(species_tree, file, homes, unrooted, min_support), read_pairs(written)
+    model, chosen = Model(family, file, unrooted, min_support), read_pairs(written)
     assert model.is_allowed(chosen) and written.count("g") == gene_count, "the tree isn't allowed"
     assert written == model.text(chosen) + ";\n", "a label or a guess is wrong"
-    return model, list(homes), chosen
+    return model, family.genes, chosen
 
 
 def neighbors(tree):

@@ -41,10 +41,10 @@ def paths_to_tips(species, path=""):
 
 
 class Model:
-    def __init__(self, species, file, homes, unrooted, min_support):
-        paths = paths_to_tips(species)
-        self.paths = {gene: paths[home] for gene, home in homes.items()}
-        self.genes = frozenset(homes)
+    def __init__(self, family, file, unrooted, min_support):
+        paths = paths_to_tips(family.species_tree)
+        self.paths = {gene: paths[home] for gene, home in family.homes.items()}
+        self.genes = frozenset(family.genes)
         self.events = functools.cache(self.events)
 
         top = file

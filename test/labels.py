@@ -4,7 +4,7 @@ import itertools
 import random
 import re
 
-from families import random_tree
+from families import RandomFamily, random_tree
 from program import Inputs, map_text
 from svg import Branch, layers_of
 from trees import newick, tips
@@ -55,14 +55,13 @@ def in_table(name, descent, nodes):
 for seed in range(300):
     print("seed", seed)
     random.seed(seed)
-    species = ["S_%d" % number for number in range(random.randint(1, 8))]
-    homes = {"g%d" % number: random.choice(species) for number in range(random.randint(1, 10))}
-    species_tree, gene_tree = random_tree(species), random_tree(list(homes))
-    plain = Inputs(newick(species_tree), newick(gene_tree), map_text(homes))
-    plain.picture()
+    family = RandomFamily(random.randint(1, 8), random.randint(1, 10), name_species="S_{}".format)
+    gene_tree = random_tree(family.genes)
+    plain = family.inputs(newick(gene_tree))
+    plain.picture()  # It has to be drawn without an error, too.
     plain_counts = [counts for _, counts in plain.table()]
 
-    text, nodes = decorate(species_tree)
+    text, nodes = decorate(family.species_tree)
     decorated = plain._replace(species=text, genes=decorate(gene_tree)[0])
     svg, rows = decorated.picture(), decorated.table()
     assert [counts for _, counts in rows] == plain_counts, "a label or an only child changed a count"

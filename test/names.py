@@ -5,7 +5,7 @@ import random
 
 import arial
 import fallback
-from families import random_tree
+from families import RandomFamily, random_tree
 from program import Inputs, map_text
 from svg import Branch, bounds, layers_of, numbers, overlap, points_along
 
@@ -116,9 +116,9 @@ for seed in range(60):
             next(serial), "".join(random.choices(LETTERS, k=random.randint(0, longest))))
 
     name_species, name_gene = namer(), namer()
-    living = [name_species() for _ in range(random.randint(1, 10))]
-    homes = {name_gene(): random.choice(living) for _ in range(random.randint(1, 15))}
-    try_family(random_tree(living), random_tree(list(homes)), homes, namer(), trim=True)
+    family = RandomFamily(random.randint(1, 10), random.randint(1, 15),
+                          name_species=lambda _: name_species(), name_gene=lambda _: name_gene())
+    try_family(family.species_tree, random_tree(family.genes), family.homes, namer(), trim=True)
 
 # The legend's row for guesses is wider than a small tree.
 print("guesses")

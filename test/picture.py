@@ -5,8 +5,7 @@ import random
 from collections import Counter
 
 from choice_model import Model, genes_in
-from families import random_file, random_tree
-from program import Inputs, map_text
+from families import RandomFamily, random_file, random_tree
 from svg import Branch, bounds, layers_of, numbers, overlap, points_along
 from trees import file_text, newick, read_pairs, subtrees, tips
 
@@ -217,34 +216,29 @@ def check(inputs, gene_tree, homes, options=(), guessed=()):
 for seed in range(155):
     print("seed", seed)
     random.seed(seed)
-    species = ["S%d" % number for number in range(random.randint(1, 12))]
-    gene_count = random.randint(1, 25) if seed < 150 else 70
-    homes = {"g%d" % number: random.choice(species) for number in range(gene_count)}
-    gene_tree = random_tree(list(homes))
-    check(Inputs(newick(random_tree(species)), newick(gene_tree), map_text(homes)), gene_tree, homes)
+    family = RandomFamily(random.randint(1, 12), random.randint(1, 25) if seed < 150 else 70)
+    gene_tree = random_tree(family.genes)
+    check(family.inputs(newick(gene_tree)), gene_tree, family.homes)
 
 # Where the tree has to be chosen, the picture and the table show the one that --tree writes.
 for seed in range(100):
     print("chosen, seed", seed)
     random.seed(seed)
-    species = ["S%d" % number for number in range(random.randint(1, 8))]
-    homes = {"g%d" % number: random.choice(species) for number in range(random.randint(1, 16))}
-    species_tree, file = random_tree(species), random_file(list(homes), fork_chance=0.3)
+    family = RandomFamily(random.randint(1, 8), random.randint(1, 16))
+    file = random_file(family.genes, fork_chance=0.3)
     unrooted, min_support = random.random() < 0.5, random.choice([0, 35])
     options = ["--unrooted"] * unrooted + ["--min-support", str(min_support)]
-    inputs = Inputs(newick(species_tree), file_text(file), map_text(homes))
+    inputs = family.inputs(file_text(file))
     chosen = read_pairs(inputs.output("--tree", *options))
-    model = Model(species_tree, file, homes, unrooted, min_support)
+    model = Model(family, file, unrooted, min_support)
     guessed = [tree for tree in subtrees(chosen) if not isinstance(tree, str) and model.is_guessed(tree)]
-    check(inputs, chosen, homes, options, guessed)
+    check(inputs, chosen, family.homes, options, guessed)
 
 # Every rule holds in a trimmed picture too. These families have few genes for their species trees.
 for seed in range(100):
     print("trimmed, seed", seed)
     random.seed(seed)
-    species = ["S%d" % number for number in range(random.randint(1, 30))]
-    nearby = species[random.randrange(len(species)):]
-    homes = {"g%d" % number: random.choice(nearby) for number in range(random.randint(1, 8))}
-    gene_tree = random_tree(list(homes))
-    inputs = Inputs(newick(random_tree(species)), newick(gene_tree), map_text(homes))
-    check(inputs, gene_tree, homes, ["--trim"])
+    family = RandomFamily(random.randint(1, 30), random.randint(1, 8),
+                          narrow=lambda species: species[random.randrange(len(species)):])
+    gene_tree = random_tree(family.genes)
+    check(family.inputs(newick(gene_tree)), gene_tree, family.homes, ["--trim"])

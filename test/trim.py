@@ -2,10 +2,15 @@
 """Compares what $PROGRAM shows with --trim and without it, by a plain model of what's left out."""
 import random
 
-from families import random_file, random_tree
+from families import RandomFamily, random_file
 from program import Inputs, map_text
 from svg import Branch, layers_of
 from trees import file_text, subtrees, tips
+
+
+def a_few_neighbors(species):
+    start = random.randrange(len(species))
+    return species[start:start + random.randint(1, 8)]
 
 
 def labeled(tree):
@@ -33,19 +38,16 @@ def top_to_bottom(svg, names):
 for seed in range(300):
     print("seed", seed)
     random.seed(seed)
-    species = ["S%d" % number for number in range(random.randint(1, 20))]
-    start = random.randrange(len(species))
-    nearby = species if seed % 3 == 0 else species[start:start + random.randint(1, 8)]
-    homes = {"g%d" % number: random.choice(nearby) for number in range(random.randint(1, 12))}
-    sampled = set(homes.values())
-    species_tree = random_tree(species)
-    trees = labeled(species_tree), file_text(random_file(list(homes), fork_chance=0.2))
-    inputs = Inputs(*trees, map_text({**homes, "only_in_the_map": random.choice(species)}))
+    family = RandomFamily(random.randint(1, 20), random.randint(1, 12),
+                          narrow=list if seed % 3 == 0 else a_few_neighbors)
+    sampled = set(family.homes.values())
+    trees = labeled(family.species_tree), file_text(random_file(family.genes, fork_chance=0.2))
+    inputs = Inputs(*trees, map_text({**family.homes, "only_in_the_map": random.choice(family.species)}))
     options = ["--unrooted"] * (seed % 2) + ["--min-support", random.choice(["0", "35"])]
     whole, trimmed = inputs.picture(*options), inputs.picture(*options, "--trim")
 
     # A branch stays if it's in the family and has a gene below it, or if it has a loss.
-    branches = [set(tips(branch)) for branch in subtrees(species_tree)]
+    branches = [set(tips(branch)) for branch in subtrees(family.species_tree)]
     origin = next(branch for branch in branches if sampled <= branch)
     kept = [(branch, (name, counts)) for branch, (name, counts) in zip(branches, inputs.table(*options))
             if (branch & sampled and branch <= origin) or counts[2] > 0]
@@ -59,10 +61,10 @@ for seed in range(300):
 
     # No gene or event is lost, and no species that has a gene.
     assert sampled <= names and sampled <= set(texts(trimmed, "species-names"))
-    assert sorted(texts(trimmed, "gene-names")) == sorted(homes)
+    assert sorted(texts(trimmed, "gene-names")) == sorted(family.genes)
     assert texts(trimmed, "legend") == texts(whole, "legend")
     assert len(layers_of(trimmed)["events"]) == len(layers_of(whole)["events"])
 
     assert inputs.output(*options, "--tree", "--trim") == inputs.output(*options, "--tree")
-    if sampled == set(species):
+    if sampled == set(family.species):
         assert inputs.output(*options, "--trim") == inputs.output(*options)

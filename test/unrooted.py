@@ -3,9 +3,8 @@
 import random
 import re
 
-from families import random_file, random_tree
-from program import Inputs, map_text
-from trees import file_text, newick
+from families import RandomFamily, random_file
+from trees import file_text
 
 MARKS = ["[&U]", "[&u]"]
 OTHERS = [" ", "\t", "\n", "\r\n", "[]", "[&R]", "[&r]", "[&W 1]", "[U]", "[ &U]", "[&U ]", "[&UU]",
@@ -24,12 +23,12 @@ def commented(text, is_marked):
 
 for seed in range(500):
     random.seed(seed)
-    names = ["S%d" % number for number in range(random.randint(1, 6))]
-    homes = {"g%d" % number: random.choice(names) for number in range(random.randint(1, 8))}
-    plain = Inputs(newick(random_tree(names)), file_text(random_file(list(homes), fork_chance=0.1)), map_text(homes))
+    family = RandomFamily(random.randint(1, 6), random.randint(1, 8))
+    plain = family.inputs(file_text(random_file(family.genes, fork_chance=0.1)))
     options = random.choice([[], ["--table"], ["--tree"]]) + random.choice([[], ["--min-support", "35"]])
     is_marked, has_option = random.random() < 0.5, random.random() < 0.2
-    inputs = plain._replace(species=commented(plain.species, False), genes=commented(plain.genes, is_marked))
+    inputs = plain._replace(species=commented(plain.species, False),
+                            genes=commented(plain.genes, is_marked))
     print(seed, inputs, options)
 
     expected = plain.run(*options, *["--unrooted"] * (is_marked or has_option))

@@ -5,7 +5,7 @@ import os
 import random
 
 from choice_model import Model, support
-from families import random_file, random_tree
+from families import RandomFamily, random_file
 from program import Inputs, map_text
 from trees import file_text, newick, read_pairs
 
@@ -58,21 +58,20 @@ def assert_warns(run, kinds):
 seen = collections.Counter()
 for seed in range(1500):
     random.seed(seed)
-    names = ["S%d" % number for number in range(random.randint(1, 4))]
-    homes = {"g%d" % number: random.choice(names) for number in range(random.randint(1, 7))}
+    family = RandomFamily(random.randint(1, 4), random.randint(1, 7))
     styles = random.choices([FRACTIONS, PERCENTAGES, NO_SUPPORTS, NAMES], weights=[3, 1, 2, 3], k=4)
     labels = [random.choice(style) for style in styles]
-    species, file = random_tree(names), random_file(list(homes), random.choice([0, 0.5]), labels)
+    file = random_file(family.genes, random.choice([0, 0.5]), labels)
     mark, unrooted = random.choice([("", []), ("", []), ("[&U]", []), ("", ["--unrooted"])])
     min_support = random.choice([None, 0, 0.7, 1, 1.0001, 70, 70])
     others = [name_in(label) for label in labels + random.sample(NAMES, 2) if random.random() < 0.5]
-    listed = {**{gene: random.choice(names) for gene in others if gene}, **homes}
+    listed = {**{gene: random.choice(family.species) for gene in others if gene}, **family.homes}
     gene_map = map_text(dict(random.sample(list(listed.items()), len(listed))))
-    inputs = Inputs(newick(species), mark + file_text(file), gene_map)
+    inputs = Inputs(newick(family.species_tree), mark + file_text(file), gene_map)
     options = unrooted + ([] if min_support is None else ["--min-support", str(min_support)])
     print(seed, inputs, options)
 
-    model = Model(species, file, homes, bool(mark or unrooted), min_support or 0)
+    model = Model(family, file, bool(mark or unrooted), min_support or 0)
     kinds = expected_warnings(model, min_support, file, listed)
     seen.update(list(kinds) or ["none"])
 
