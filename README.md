@@ -1,26 +1,92 @@
 # genetrees
 
-Draws a gene's family tree as thin lines inside the thick branches of a species tree, and infers
-where copies arose and where they were lost.
+The history of a gene often disagrees with the history of the species that carry it, because copies of
+the gene arose and were lost along the way. You give genetrees both trees, and say which species each
+gene came from. It finds the fewest duplications and losses that explain them, and draws the gene tree
+as thin lines inside the thick branches of the species tree.
 
 ![A gene family inside a tree of seven vertebrates](examples/picture.svg)
 
-## Running it
+It's proved that the duplications and losses are the fewest for the gene tree that's drawn, that each
+gene ends in its own species, and that no line leaves its branch. Reading your files, choosing a tree
+when the gene file leaves a choice, and writing the output are only tested. The last two sections have
+the details.
 
-    stet build -o tmp/genetrees
-    tmp/genetrees examples/species.nwk examples/genes.nwk examples/map.tsv -o tmp/picture.svg
-    tmp/genetrees examples/species.nwk examples/genes.nwk examples/map.tsv --table
-    tmp/genetrees examples/species.nwk examples/genes.nwk examples/map.tsv --unrooted --tree
+## Reading the picture
 
-It takes three files, and prints the SVG unless `-o` names a file. With `--table` it writes
-tab-separated counts instead: the lines entering each branch, its duplications, its losses, and the
-lines leaving it. The table and the hover text call an ancestor with no name `ancestor of A and B`, and
-one that has the same name as another branch `NAME (ancestor of A and B)`.
-With `--tree` it writes the gene tree that it chose, as below.
+Time runs from left to right, and isn't to scale. Each thick branch is a species or an ancestor of
+several, and each thin line is one copy of the gene.
+
+- A triangle is the family's first copy.
+- A square is a duplication, where one copy became two.
+- A ring is a speciation, where a species split and both of its descendants got the copy.
+- A dot is a gene that you sampled.
+- A dashed line that ends in a cross is a lost copy, in the branch that lost it. A gene that exists but
+  wasn't sampled looks like a loss too.
+- A yellow square or ring with a question mark is a guess. It's an ancestor that your gene file doesn't
+  have, and that the program chose to fit the species. The legend counts these.
+
+Hover over a branch to see its counts. A branch that no line enters is thin and pale.
+
+Lines never cross within a branch. At a fork every line goes both ways, so some have to cross. The
+copies of each duplication are put in the order that makes the fewest solid lines cross.
+
+## A first run
+
+Build the program from the top of this project, with `stet build -o tmp/genetrees`. It takes three
+files: the species tree, the gene tree, and a map that gives each gene's species. Both trees are in
+Newick format, where parentheses hold an ancestor's children, and its name may follow them. These
+commands write a small family, save its picture and print its table.
+
+```sh
+cd tmp
+echo '((Human,Mouse)Mammals,Chicken)Amniotes;' > species.nwk
+echo '(((h1,m1),h2),c1);' > genes.nwk
+cat > map.txt <<END
+h1 Human
+h2 Human
+m1 Mouse
+c1 Chicken
+END
+./genetrees species.nwk genes.nwk map.txt -o picture.svg
+./genetrees species.nwk genes.nwk map.txt --table
+```
+
+You can open tmp/picture.svg in a browser. The table has tabs between its columns.
+
+```tsv
+branch	entering	duplications	losses	leaving
+Human	2	0	0	2
+Mouse	2	0	1	1
+Mammals	1	1	0	2
+Chicken	1	0	0	1
+Amniotes	1	0	0	1
+```
+
+Each row counts the lines that enter a branch, its duplications, its losses and the lines that leave it.
+Here the gene was duplicated in the ancestor of the mammals, so two copies enter both Human and Mouse.
+The human kept both, and the mouse lost one. The files for the picture at the top are in examples/.
+
+## Options
+
+The program prints the picture as SVG, unless an option says otherwise.
+
+- `-o FILE` saves the output instead of printing it.
+- `--table` writes the table instead of the picture.
+- `--tree` writes the gene tree that was chosen instead of the picture. It can't be used with `--table`.
+- `--trim` shows only the branches that the family's lines enter.
+- `--unrooted` lets the program choose the gene tree's root.
+- `--min-support N` lets it give up gene branches whose support is below N.
+
+It exits with 1 for a mistake in a file, 2 for a wrong command line or a file that it can't read, and
+3 if it can't write the output. Time and memory grow with the number of events, and 200,000 of them
+take about a second.
+
+## Writing the three files
 
 - **The species tree and the gene tree** are in Newick format. Each has to give each tip a different
   name. The species tree has to be rooted, and fork only in two. Branch lengths and `[comments]` are
-  ignored, apart from this one:
+  ignored, apart from the mark `[&U]`.
 - **`[&U]` or `[&u]`** before a tree's first parenthesis or name marks it as unrooted. Spaces and other
   comments may come before or after it. A gene tree with the mark is read as with `--unrooted`, and a
   species tree with it is refused. Anywhere else it's an ordinary comment, and `[&R]` changes nothing.
@@ -38,21 +104,16 @@ With `--tree` it writes the gene tree that it chose, as below.
   of its own, so `((A,B))Mammals` is drawn as `(A,B)Mammals`.
 - **Support values** on species ancestors, such as `95%`, `1e-05` or `0.9/87`, aren't shown. Nor is an
   id such as `314146`, since it can't be told from one. To show an id, begin it with a letter.
+- **An ancestor with no name** is called `ancestor of A and B` in the table and the hover text. One that
+  has the same name as another branch is called `NAME (ancestor of A and B)`.
 
-It exits with 1 for a mistake in a file, 2 for a wrong command line or a file that it can't read, and
-3 if it can't write the output. Time and memory grow with the number of events, and 200,000 of them
-take about a second.
+## Trimming the picture and the table
 
-## Leaving out species that don't have the gene
-
-`--trim` shrinks the picture and the table to the branches that the family's lines enter. It leaves
-out the species that have none of the gene tree's genes, the ancestors of only such species, and all
-above the branch where the family begins. The picture closes up around the rest.
-
-**A branch in which the gene was lost stays,** so that every loss is still marked and counted. If a
-whole group lost it, only the group's top branch stays, and ends at the loss. So a family that's
-scattered over the species tree shows more branches than it would in a tree cut down by hand, which
-hides those losses.
+`--trim` keeps just the branches that the family's lines enter, and closes up the picture around them.
+Those are the branches that lead from where the family begins to each of your genes, and the branches in
+which a copy was lost. If a whole group of species lost the gene, only the group's top branch stays, and
+ends at the loss. So every loss is still marked and counted, and a scattered family shows more branches
+than it would in a tree cut down by hand.
 
 What stays has the same order, names, rows and hover text as without `--trim`. The option doesn't
 change which gene tree is chosen, and has no effect with `--tree`. All three files are still checked in
@@ -75,12 +136,15 @@ are left, it keeps the best supported weak branch if it can, then the next, and 
 
 An ancestor is **guessed** if the branch above it isn't in your file. So is the root of an unrooted
 tree, unless it's the written one. `--tree` writes the chosen tree as one line of Newick, with `?` for
-each guess and the other branches' supports. It can't be used with `--table`.
+each guess and the other branches' supports.
 
 Bear in mind that:
 
 - **A guess is one of possibly several that are equally good.** You get the same one on every run, but
   that's no evidence for it.
+- **The table doesn't show which counts rest on a guess.** Look at the picture or at `--tree` for that.
+- **A saved `--tree` loses its guesses when it's read back.** Each `?` is then an ordinary label, so its
+  branch counts as one that's in your file, and nothing marks it as a guess.
 - **Fitting the gene tree to the species tree can hide real events.** A real duplication or loss
   disappears if another root, or giving up a weak branch, explains the genes without it.
 - **N has to be on the file's own scale.** Nothing is rescaled, so `80/95%` is 95. If your supports run
@@ -88,8 +152,9 @@ Bear in mind that:
   `0.7` for supports that run to 100 doesn't.
 
 Choosing for 1,000 genes in 200 species takes under a second, even if every branch is weak. Far larger
-families can be slow: 10,000 genes whose branches are all weak take about 15 seconds, and 100,000
-unrooted ones with a third weak take from seconds to minutes.
+families can be slow. For 10,000 genes whose branches are all weak, it takes 12 to 23 seconds in 200
+species, and 44 to 69 seconds in 10,000. For 100,000 unrooted genes with a third of their branches weak,
+it takes from seconds to minutes.
 
 ## Warnings
 
@@ -108,17 +173,6 @@ A valid gene file may still not be read as you meant. You're warned in just thes
 A warning is one line on standard error, with the word `warning` and the gene file's name. Each kind
 comes at most once, whether the run writes the picture, the table or the tree. It changes neither the
 output nor the exit code. A run that's refused gives only its reason.
-
-## Reading the picture
-
-Time runs from left to right, and not to scale. A square is a duplication, a ring is a speciation,
-and a dot is a sampled gene. A lost copy is a dashed line that ends in a cross, in the branch that
-lost it. A gene that exists but wasn't sampled looks like a loss too. Hover over a branch to see its
-counts. A guessed ancestor's square or ring is yellow with a question mark, and the legend counts them.
-A branch that no line enters is thin and pale.
-
-Lines never cross within a branch. At a fork every line goes both ways, so some have to cross. The
-copies of each duplication are put in the order that makes the fewest solid lines cross.
 
 ## What's proved
 
@@ -153,21 +207,22 @@ that isn't weak. Working out which branches are weak, and which ancestors are gu
 
 ## What's only tested
 
-- Reading the files, refusing wrong ones, and never overwriting one.
-- That a gene tree marked `[&U]` gets the same output as with `--unrooted`, and that no other comment
-  changes a run. test/unrooted.py puts random comments in random files.
-- Which runs get a warning, and what it says. test/warned.py compares random files with a plain model.
-- That each gene gets the species that the map gives it, however either file spells that species.
-  In a map that fills three columns, it never comes from beyond the column after the gene.
-- What each ancestor is called, and that labels and parentheses around a single child never change a
-  count, unless a support makes a gene branch weak. test/labels.py compares short labels, and random
-  trees, with a plain model.
-- That the chosen tree is the best one allowed, that a tree of pairs that's among the best is left as
-  written, and which ancestors are guessed or have a support. test/choice.py tries every rooted tree
-  for random files of up to 7 genes, and every small change for up to 24. test/large.py has families of
-  1,000 genes and more whose answers are known.
-- That branches don't overlap, and nor do marks.
-- Writing the SVG and the table. test/picture.py reads random pictures back, and checks that:
+- Tests check that the files are read as described here, that wrong ones are refused, and that none is
+  ever overwritten.
+- test/unrooted.py puts random comments in random files. It checks that a gene tree marked `[&U]` gets
+  the same output as with `--unrooted`, and that no other comment changes a run.
+- test/warned.py compares random files with a plain model of which runs get a warning, and what it says.
+- Random maps check that each gene gets the species that the map gives it, however either file spells
+  that species. In a map that fills three columns, it never comes from beyond the column after the gene.
+- test/labels.py compares short labels, and random trees, with a plain model of what each ancestor is
+  called. It also checks that labels and parentheses around a single child never change a count, unless
+  a support makes a gene branch weak.
+- test/choice.py checks that the chosen tree is the best one allowed, that a tree of pairs that's among
+  the best is left as written, and which ancestors are guessed or have a support. It tries every rooted
+  tree for random files of up to 7 genes, and every small change for up to 24. test/large.py has
+  families of 1,000 genes and more whose answers are known.
+- Random layouts check that branches don't overlap, and nor do marks.
+- test/picture.py reads random pictures back, and checks that:
   - every line stays inside its branch, and the solid ones form the gene tree;
   - every event has the right mark, and each gene ends level with its name, in its own species;
   - no two lines meet within a branch, apart from at a mark that they share;
@@ -176,10 +231,12 @@ that isn't weak. Working out which branches are weak, and which ancestors are gu
   - the table, the legend and each branch's counts agree with what's drawn;
   - the tree that's drawn is the one that `--tree` writes, and just its guesses look like guesses;
   - all of this holds with `--trim` too.
-- That with `--trim` the table and the picture are written with the same branches, and that those keep
-  their order, names, rows and hover text. test/trim.py compares random families with and without it.
-  That the picture keeps no room for what's gone is tested against trees that are cut down by hand.
-- That every name is inside the picture, and clear of the branches and the other names.
-  test/names.py measures common Latin, Greek and Cyrillic letters by Arial's widths. It measures
-  rarer ones, and Armenian, Georgian, Hebrew, Arabic, Coptic and Lao, by DejaVu Sans's. A name in
-  another script, or in a wider font, may not fit.
+- test/trim.py compares random families with and without `--trim`. It checks that the table and the
+  picture are written with the same branches, and that those keep their order, names, rows and hover
+  text. Trees that are cut down by hand check that the picture keeps no room for what's gone.
+- test/names.py checks that every name is inside the picture, and clear of the branches and the other
+  names. It measures common Latin, Greek and Cyrillic letters by Arial's widths. It measures rarer ones,
+  and Armenian, Georgian, Hebrew, Arabic, Coptic and Lao, by DejaVu Sans's. A name in another script, or
+  in a wider font, may not fit.
+
+`stet prove` checks the proofs, and `stet test --scripts` runs all the tests.

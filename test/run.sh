@@ -26,3 +26,12 @@ test "$(cat genes)" = '((h1,c1),m1);'
 # The picture in README.md is what the program draws today.
 "$PROGRAM" "$examples/species.nwk" "$examples/genes.nwk" "$examples/map.tsv" > example.svg
 cmp example.svg "$examples/picture.svg"
+
+# The first run in README.md prints the table that's shown there.
+block() { sed -n "/^\`\`\`$1\$/,/^\`\`\`\$/p" "$examples/../README.md" | sed '1d;$d'; }
+mkdir tmp
+ln -s "$PROGRAM" tmp/genetrees
+block sh | sh -e > table
+block tsv | cmp - table
+grep -q Amniotes table
+grep -q Amniotes tmp/picture.svg
