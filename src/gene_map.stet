@@ -61,6 +61,10 @@ pub fn read(text: Str, species: Tree, genes: GeneFile) -> GeneMap {
 
 // If any line does, a blank column is a missing value. Otherwise it only lines up the species.
 fn fills_three_columns(line: Str) -> Bool {
+  // Most lines have one tab or none, which is quicker to see than their columns are.
+  after_tab = line.cut('\t').1 else return false
+  if not after_tab.has('\t') { return false }
+
   var filled = 0
   for column in line.split('\t') {
     if not column.is_blank() { filled += 1 }
